@@ -1,0 +1,160 @@
+// Works out what the old firmware's edits did to the routes. Its routes have no identity but their
+// two ends, and they can change slots, so some edits can be read in more than one way.
+import ./patch { Slot, slot_count }
+import ./sound { Route, coarse_route, fine_route }
+
+pub type Reason =
+  | conflict  // An interrupted save changed a route that the edit depends on.
+  | twins     // Several routes have the same ends, and the edit could be to any of them.
+  | rewired   // A route is gone and another is new, which may be the same one with other ends.
+  | doubled   // The new route has the ends of one that the old firmware couldn't see.
+
+// `rich` is what the slot held, and `edited` is our best reading of the edit. After a conflict the
+// slot keeps `rich`. Otherwise it gets `edited`.
+pub data Ambiguity { slot: Slot, reason: Reason, rich: Route?, edited: Route? }
+
+pub data Merge {
+  rich: [Route?; sound.slot_count],
+  base: [patch.Route?; slot_count],   // what the old firmware was given
+  found: [patch.Route?; slot_count],  // what it left
+}
+
+// Returns what the slot holds once the edits are folded in.
+pub fn Merge.route(self, slot: Slot) -> Route? {
+  claim if @found[slot] == @base[slot] { result == @rich[slot] }
+  claim if coarse_route(@rich[slot]) != @base[slot] { result == @rich[slot] }
+  claim if coarse_route(@rich[slot]) == @found[slot] { result == @rich[slot] }
+
+  if @has_edit(slot) and not @is_conflict(slot) { @edited(slot) } else { @rich[slot] }
+}
+
+pub fn Merge.ambiguity(self, slot: Slot) -> Ambiguity? {
+  claim if @found[slot] == @base[slot] { result is none }
+  claim if result is some(listed) {
+    listed.slot == slot
+      and listed.rich == @rich[slot]
+      and coarse_route(listed.edited) == @found[slot]
+  }
+
+  // An edit that isn't listed has been folded in.
+  claim if result is none and @found[slot] != @base[slot] {
+    coarse_route(@route(slot)) == @found[slot]
+  }
+
+  if not @has_edit(slot) { return none }
+  Ambiguity { slot, reason: try @reason(slot), rich: @rich[slot], edited: @edited(slot) }
+}
+
+fn Merge.reason(self, slot: Slot) -> Reason? {
+  if @is_conflict(slot) { return :conflict }
+  if @has_twins(slot) { return :twins }
+  if @is_rewired(slot) { return :rewired }
+  if @is_doubled(slot) { return :doubled }
+  none
+}
+
+// Returns the route that the old firmware left here, with what's hidden in the one it came from.
+fn Merge.edited(self, slot: Slot) -> Route? {
+  claim coarse_route(result) == @found[slot]
+
+  plain = try fine_route(@found[slot])
+  origin = @origin(slot) else return plain
+  original = @rich[origin] else return plain
+  if coarse_route(original) == @found[slot] { return original }
+  if not same_ends(coarse_route(original), @found[slot]) { return plain }
+  Route { ..original, depth: plain.depth }
+}
+
+// Returns the slot that this one's route most likely came from, or none if the route is new.
+fn Merge.origin(self, slot: Slot) -> Slot? {
+  for from in 0..slot_count {
+    if @is_touched(from) and @base[from] == @found[slot] { return from }
+  }
+
+  if @may_have_moved(slot, slot) { return slot }
+  for from in 0..slot_count {
+    if @may_have_moved(from, slot) { return from }
+  }
+
+  none
+}
+
+// A clash also holds back every move, since half of a move would double a route or drop it.
+fn Merge.is_conflict(self, slot: Slot) -> Bool {
+  @is_clash(slot) or (@is_part_of_move(slot) and any other in 0..slot_count { @is_clash(other) })
+}
+
+fn Merge.has_twins(self, slot: Slot) -> Bool {
+  was = @base[slot]
+  has_lookalike = was is not none and @base.count(route => route == was) > 1
+  (has_lookalike and @found.has(was)) or @pairings(was) > 1 or @pairings(@found[slot]) > 1
+}
+
+// Counts the ways to pair a route that left a slot with one that arrived, among those with its
+// ends.
+fn Merge.pairings(self, route: patch.Route?) -> Int {
+  var left = 0, arrived = 0
+  for slot in 0..slot_count {
+    if @is_touched(slot) and same_ends(@base[slot], route) { left += 1 }
+    if @is_touched(slot) and same_ends(@found[slot], route) { arrived += 1 }
+  }
+
+  left * arrived
+}
+
+fn Merge.is_rewired(self, slot: Slot) -> Bool {
+  any other in 0..slot_count { @may_be_rewired(slot, other) or @may_be_rewired(other, slot) }
+}
+
+// Whether a route vanished from one slot, and the other has a new one that shares its slot or an
+// end.
+fn Merge.may_be_rewired(self, from: Slot, to: Slot) -> Bool {
+  was = @base[from] else return false
+  now = @found[to] else return false
+  has_vanished = @is_touched(from)
+    and not any other in 0..slot_count { @may_have_moved(from, other) }
+  is_new = @is_touched(to) and @origin(to) is none
+  has_vanished and is_new and (from == to or was.source == now.source or was.target == now.target)
+}
+
+fn Merge.is_doubled(self, slot: Slot) -> Bool {
+  @origin(slot) is none and any other in 0..sound.slot_count {
+    (other >= slot_count or @is_stale(other))
+      and same_ends(coarse_route(@rich[other]), @found[slot])
+  }
+}
+
+fn Merge.is_part_of_move(self, slot: Slot) -> Bool {
+  any other in 0..slot_count {
+    other != slot and (@may_have_moved(slot, other) or @may_have_moved(other, slot))
+  }
+}
+
+fn Merge.may_have_moved(self, from: Slot, to: Slot) -> Bool {
+  @is_touched(from) and @is_touched(to) and same_ends(@base[from], @found[to])
+}
+
+// Whether the old firmware changed the slot to something that the rich preset doesn't have already.
+fn Merge.has_edit(self, slot: Slot) -> Bool {
+  @is_touched(slot) and coarse_route(@rich[slot]) != @found[slot]
+}
+
+fn Merge.is_clash(self, slot: Slot) -> Bool { @is_touched(slot) and @is_stale(slot) }
+
+fn Merge.is_touched(self, slot: Slot) -> Bool { @found[slot] != @base[slot] }
+
+// Whether an interrupted save changed the slot without the old firmware seeing it.
+fn Merge.is_stale(self, slot: Slot) -> Bool { coarse_route(@rich[slot]) != @base[slot] }
+
+fn same_ends(first: patch.Route?, second: patch.Route?) -> Bool {
+  first is some(a) and second is some(b) and a.source == b.source and a.target == b.target
+}
+
+// A route that the old firmware left as it was, in whatever slot, is kept whole or listed whole.
+pub proof fn unchanged_route_survives(merge: Merge, from: Slot, to: Slot) {
+  require merge.base[from] is not none and merge.found[to] == merge.base[from]
+
+  claim merge.route(from) == merge.rich[from]
+    or merge.route(to) == merge.rich[from]
+    or merge.ambiguity(from) is not none
+}
