@@ -1,0 +1,70 @@
+// A rich preset, and how the old firmware's edits are folded into it.
+import ./panel { control_count }
+import ./patch { Patch }
+import ./routes { Ambiguity, Merge }
+import ./sound { Knob, Sound, coarse_route, coarse_value, fine_value }
+
+// The ambiguous routes are saved with the sound, so that a crash can't lose them.
+pub data Preset { sound: Sound, ambiguities: List<Ambiguity> = [] }
+
+// Folds in the edits that turned `base` into `found`. After a crash, `base` may be older than this
+// preset, so a difference from the preset itself doesn't show an edit.
+pub fn Preset.folded(self, base: Patch, found: Patch) -> Preset {
+  claim if found == base or found == @sound.reduced() { result == self }
+
+  // What wasn't touched keeps its precision and its hidden settings.
+  claim every at in 0..control_count {
+    if found.values[at] == base.values[at] { result.sound.knobs[at] == @sound.knobs[at] }
+  }
+
+  claim every slot in 0..sound.slot_count {
+    if slot >= patch.slot_count or found.routes[slot] == base.routes[slot] {
+      result.sound.routes[slot] == @sound.routes[slot]
+    }
+  }
+
+  // Nor does a route change if the old firmware was given a stale one in its place.
+  claim every slot in 0..patch.slot_count {
+    if coarse_route(@sound.routes[slot]) != base.routes[slot] {
+      result.sound.routes[slot] == @sound.routes[slot]
+    }
+  }
+
+  // A knob that was turned gets its new value, and nothing else about it changes.
+  claim every at in 0..control_count {
+    knob = result.sound.knobs[at]
+    if found.values[at] != base.values[at] {
+      coarse_value(knob.value) == found.values[at]
+        and knob == Knob { ..@sound.knobs[at], value: knob.value }
+    }
+  }
+
+  // An edit to a route is folded in or listed.
+  claim every slot in 0..patch.slot_count {
+    found.routes[slot] == base.routes[slot]
+      or coarse_route(result.sound.routes[slot]) == found.routes[slot]
+      or any listed in result.ambiguities {
+        listed.slot == slot and coarse_route(listed.edited) == found.routes[slot]
+      }
+  }
+
+  // What was listed stays listed.
+  claim result.ambiguities.first_items(@ambiguities.size) == @ambiguities
+
+  var knobs = @sound.knobs
+  for at in 0..control_count {
+    value = found.values[at]
+    if value != base.values[at] and value != coarse_value(knobs[at].value) {
+      knobs[at].value = fine_value(value)
+    }
+  }
+
+  merge = Merge { rich: @sound.routes, base: base.routes, found: found.routes }
+  var slots = @sound.routes, ambiguities = @ambiguities
+  for slot in 0..patch.slot_count {
+    slots[slot] = merge.route(slot)
+    if merge.ambiguity(slot) is some(listed) { ambiguities.push(listed) }
+  }
+
+  Preset { sound: Sound { knobs, routes: slots }, ambiguities }
+}
