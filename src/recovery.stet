@@ -1,0 +1,108 @@
+// How a preset is saved, and how the files that a save leaves are read afterward.
+//
+// Contents alone can't tell a crash from an edit, since a musician may turn the knobs back to just
+// where a stale companion would have them. So a save writes the new companion as a pending file,
+// commits the rich file, and only then renames the pending file over the companion. That one rename
+// both updates the companion and removes the evidence that it was stale.
+import bytes { Bytes }
+import ./patch { Patch }
+import ./preset { Preset }
+import ./seal
+import ./sound { Sound }
+
+// Saves alternate between two names for their pending file. So a save that hasn't committed can't
+// disturb the evidence of the one before it, or be taken for it.
+pub type Side = a | b
+
+pub fn Side.other(self) -> Side {
+  if self is :a { :b } else { :a }
+}
+
+// What a rich file holds.
+pub data Record {
+  preset: Preset,
+  side: Side,
+  replaced: Patch?,  // the companion that this save found, whose edits are already in the preset
+}
+
+pub Record is Bytes { is_saved = true }
+
+pub fn Record.encode(self) -> List<u8> {
+  claim decode(result) == self
+
+  seal.wrap(:rich, bytes.encode(self))
+}
+
+pub fn decode(file: [u8]) -> Record? { bytes.try_decode<Record>(try seal.unwrap(:rich, file)) }
+
+// What's on the disk for one preset.
+pub data Files {
+  record: Record? = none,
+  companion: Patch? = none,             // none if it's missing or damaged
+  has_pending: [Bool; 2] = [false; 2],  // for each side
+}
+
+pub table Verdict  | explanation: Str {
+  in_step          | "in step"
+  interrupted      | "a save was interrupted, and the newer sound stands"
+  edited           | "edited under the old firmware"
+  stale_and_edited | "a save was interrupted, and then the old firmware edited the stale companion"
+  imported         | "made under the old firmware"
+  companion_lost   | "the companion was missing or damaged, and the rich preset stands"
+}
+
+pub data Recovery { verdict: Verdict, preset: Preset }
+
+// Returns the preset that the new firmware loads, and why, or none if there's no preset.
+pub fn Files.recover(self) -> Recovery? {
+  claim (result is none) == (@record is none and @companion is none)
+
+  record = @record else return Recovery {
+    verdict: :imported,
+    preset: Preset { sound: Sound.from_patch(try @companion) },
+  }
+
+  is_interrupted = @has_pending[Int(record.side)]
+  found = @companion else {
+    verdict: Verdict = if is_interrupted and record.replaced is none {
+      :interrupted
+    } else {
+      :companion_lost
+    }
+
+    return Recovery { verdict, preset: record.preset }
+  }
+
+  current = record.preset.sound.reduced()
+  base = if is_interrupted { record.replaced else current } else { current }
+  is_edited = found != base and found != current
+  Recovery { verdict: judge(is_interrupted, is_edited), preset: record.preset.folded(base, found) }
+}
+
+table judge(is_interrupted: Bool, is_edited: Bool) -> Verdict {
+  false | false => :in_step
+  true  | false => :interrupted
+  false | true  => :edited
+  true  | true  => :stale_and_edited
+}
+
+// The side that the next save uses. A pending file there is from a save that never took effect.
+pub fn Files.free_side(self) -> Side { @record?.side.other() else :a }
+
+// Each step has to be durable before the next one starts. All but `stage` are atomic.
+pub type Step =
+  | clear(Side)         // Remove the pending file, if there is one.
+  | stage(Side, Patch)  // Write the pending file.
+  | commit(Record)      // Replace the rich file. This is when the save takes effect.
+  | publish(Side)       // Rename the pending file over the companion.
+
+pub fn Files.steps_to_save(self, saved: Preset) -> List<Step> {
+  side = @free_side()
+  [
+    :clear(side),
+    :stage(side, saved.sound.reduced()),
+    :commit(Record { preset: saved, side, replaced: @companion }),
+    :clear(side.other()),
+    :publish(side),
+  ]
+}
