@@ -5,8 +5,11 @@ import ./patch { Patch }
 // The first `patch.slot_count` of these are the slots that the old firmware sees.
 pub const slot_count = 16
 
-pub type Value = Int where 0 <= it <= 16_383
-pub type Depth = Int where -8191 <= it <= 8191
+pub const max_value = 16_383
+pub const max_depth = 8191
+
+pub type Value = Int where 0 <= it <= max_value
+pub type Depth = Int where -max_depth <= it <= max_depth
 pub type Curve = linear | exponential | logarithmic | stepped
 
 // The curve and the slew are hidden from the old firmware.
