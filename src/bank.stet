@@ -1,0 +1,106 @@
+// A bank is a folder of presets. This module reads its files, and carries out a save's steps.
+import io
+import ./patch
+import ./preset { Preset }
+import ./recovery { Files, Record, Side, Step }
+
+// Hidden names are left to temporary files, and to what other systems put on a card.
+pub type Name = Text where is_name(it), "can't be empty, start with a dot or contain a slash"
+
+fn is_name(text: Str) -> Bool {
+  not (text.is_empty() or text.starts_with(".") or text.has('/'))
+}
+
+pub type Trouble =
+  | unreadable_rich(Name)
+  | companion_behind(io.Error)  // The save took effect, but a later step failed.
+
+pub fn Trouble.message(self) -> Text {
+  match self {
+    :unreadable_rich(name) =>
+      "{name}.preset is damaged or from a later firmware. Move it away to use the companion"
+    :companion_behind(failure) =>
+      "the sound is saved, but the old firmware may not have it yet: {failure.unquoted()}"
+  }
+}
+
+pub unique type Bank { folder: Path, _lock: io.Lock }
+
+pub fn open_to_read(folder: Path) -> Bank {
+  Bank { folder, _lock: io.lock("{folder}/", shared: true) }
+}
+
+pub fn open_to_edit(folder: Path) -> Bank {
+  lock = io.lock("{folder}/")
+
+  // A run that was killed may have left a rename that a power cut would undo. Don't build on that.
+  io.sync(folder)
+  Bank { folder, _lock: lock }
+}
+
+fn Bank.rich_path(self, name: Name) -> Path { "{@folder}/{name}.preset" }
+pub fn Bank.companion_path(self, name: Name) -> Path { "{@folder}/{name}.pat" }
+
+fn Bank.pending_path(self, name: Name, side: Side) -> Path {
+  "{@folder}/{name}.pending-{side.name}"
+}
+
+pub fn Bank.read(self, name: Name) -> Files {
+  var files = Files { record: @read_record(name) }
+  files.companion = patch.decode(io.read(@companion_path(name), patch.file_size)) catch io.Error {
+    reason: :missing | :too_large,
+    ..,
+  } {
+    none
+  }
+
+  for side in Side.all {
+    files.has_pending[Int(side)] = io.exists(@pending_path(name, side))
+  }
+
+  files
+}
+
+// A rich file that we can't read may be from a later firmware, so it never counts as missing.
+fn Bank.read_record(self, name: Name) -> Record? {
+  file = io.read(@rich_path(name)) catch io.Error { reason: :missing, .. } { return none }
+  recovery.decode(file) else fail Trouble.unreadable_rich(name)
+}
+
+// `files` has to be what `read` returned since the bank was opened.
+pub fn Bank.save(edit self, name: Name, files: Files, saved: Preset) {
+  if files.companion is none and io.exists(@companion_path(name)) { @set_companion_aside(name) }
+
+  var is_committed = false
+  for step in files.steps_to_save(saved) {
+    @perform(name, step) catch e {
+      if is_committed { fail Trouble.companion_behind(e) }
+      fail e
+    }
+
+    if step is :commit(_) { is_committed = true }
+  }
+}
+
+// Each of these calls syncs what it has changed before it returns.
+fn Bank.perform(self, name: Name, step: Step) {
+  match step {
+    :clear(side) => {
+      pending = @pending_path(name, side)
+      if io.exists(pending) { io.remove(pending) }
+    }
+    :stage(side, companion) =>
+      io.stage(@companion_path(name), companion.encode(), at: @pending_path(name, side))
+    :commit(record) => io.save(@rich_path(name), record.encode())
+    :publish(side) => io.rename(@pending_path(name, side), @companion_path(name))
+  }
+}
+
+// A damaged companion may hold part of an edit, so it's kept under a name of its own.
+fn Bank.set_companion_aside(self, name: Name) {
+  var number = 1
+  while io.exists("{@folder}/{name}.damaged-{number}") { number += 1 }
+  kept = "{name}.damaged-{number}"
+  io.rename_new(@companion_path(name), "{@folder}/{kept}")
+  Log.line("presets: a damaged companion was kept as {kept}")
+}

@@ -1,0 +1,37 @@
+// What the new firmware does with one preset. A command returns its output, so that the bank isn't
+// locked while that waits for a reader.
+import io
+import ./bank { Name }
+import ./notation
+import ./preset { Preset }
+
+pub data NoPreset { name: Name }
+
+pub fn save(folder: Path, name: Name, text: Str) {
+  sound = notation.read_sound(text)
+  io.make_folders(folder)
+  var presets = bank.open_to_edit(folder)
+  files = presets.read(name)
+  ambiguities = files.recover()?.preset.ambiguities else []
+  presets.save(name, files, Preset { sound, ambiguities })
+}
+
+// This writes nothing, so it works on a disk that's full.
+pub fn load(folder: Path, name: Name) -> Text {
+  found = bank.open_to_read(folder).read(name).recover() else fail NoPreset { name }
+  notation.write_sound(found.preset.sound)
+}
+
+pub fn change(folder: Path, name: Name, lines: [Text]) {
+  update(folder, name, (edit changed) => {
+    for line in lines { notation.edit_sound(edit changed.sound, line) }
+  })
+}
+
+fn update<E>(folder: Path, name: Name, apply: fn(edit Preset) fails E) {
+  var presets = bank.open_to_edit(folder)
+  files = presets.read(name)
+  var found = files.recover() else fail NoPreset { name }
+  apply(edit found.preset)
+  presets.save(name, files, found.preset)
+}
