@@ -1,6 +1,6 @@
 // A bank is a folder of presets. This module reads its files, and carries out a save's steps.
 import io
-import ./patch
+import ./patch { Patch }
 import ./preset { Preset }
 import ./recovery { Files, Record, Side, Step }
 
@@ -38,22 +38,25 @@ pub fn open_to_edit(folder: Path) -> Bank {
   Bank { folder, _lock: lock }
 }
 
+pub fn companion_path(folder: Path, name: Name) -> Path { "{folder}/{name}.pat" }
 fn Bank.rich_path(self, name: Name) -> Path { "{@folder}/{name}.preset" }
-pub fn Bank.companion_path(self, name: Name) -> Path { "{@folder}/{name}.pat" }
 
 fn Bank.pending_path(self, name: Name, side: Side) -> Path {
   "{@folder}/{name}.pending-{side.name}"
 }
 
-pub fn Bank.read(self, name: Name) -> Files {
-  var files = Files { record: @read_record(name) }
-  files.companion = patch.decode(io.read(@companion_path(name), patch.file_size)) catch io.Error {
-    reason: :missing | :too_large,
-    ..,
-  } {
-    none
+// Returns none if the companion is missing or damaged.
+pub fn read_companion(folder: Path, name: Name) -> Patch? {
+  file = io.read(companion_path(folder, name), patch.file_size) catch e {
+    if e.reason is :missing | :too_large { return none }
+    fail e
   }
 
+  patch.decode(file)
+}
+
+pub fn Bank.read(self, name: Name) -> Files {
+  var files = Files { record: @read_record(name), companion: read_companion(@folder, name) }
   for side in Side.all {
     files.has_pending[Int(side)] = io.exists(@pending_path(name, side))
   }
@@ -69,7 +72,9 @@ fn Bank.read_record(self, name: Name) -> Record? {
 
 // `files` has to be what `read` returned since the bank was opened.
 pub fn Bank.save(edit self, name: Name, files: Files, saved: Preset) {
-  if files.companion is none and io.exists(@companion_path(name)) { @set_companion_aside(name) }
+  if files.companion is none and io.exists(companion_path(@folder, name)) {
+    @set_companion_aside(name)
+  }
 
   var is_committed = false
   for step in files.steps_to_save(saved) {
@@ -90,9 +95,9 @@ fn Bank.perform(self, name: Name, step: Step) {
       if io.exists(pending) { io.remove(pending) }
     }
     :stage(side, companion) =>
-      io.stage(@companion_path(name), companion.encode(), at: @pending_path(name, side))
+      io.stage(companion_path(@folder, name), companion.encode(), at: @pending_path(name, side))
     :commit(record) => io.save(@rich_path(name), record.encode())
-    :publish(side) => io.rename(@pending_path(name, side), @companion_path(name))
+    :publish(side) => io.rename(@pending_path(name, side), companion_path(@folder, name))
   }
 }
 
@@ -101,6 +106,6 @@ fn Bank.set_companion_aside(self, name: Name) {
   var number = 1
   while io.exists("{@folder}/{name}.damaged-{number}") { number += 1 }
   kept = "{name}.damaged-{number}"
-  io.rename_new(@companion_path(name), "{@folder}/{kept}")
+  io.rename_new(companion_path(@folder, name), "{@folder}/{kept}")
   Log.line("presets: a damaged companion was kept as {kept}")
 }

@@ -5,6 +5,7 @@ import system
 import ./bank { Name }
 import ./commands
 import ./notation
+import ./old_firmware
 
 // Keeps a synthesizer's presets in both its old and its new firmware's format.
 data Options {
@@ -16,6 +17,11 @@ type Command =
   | save(name: Name)                  // save the sound on standard input
   | load(name: Name)                  // print a sound
   | change(name: Name, lines: Lines)  // change controls or routes, as in "cutoff 9001"
+  | old(OldCommand)                   // act as the old firmware would
+
+type OldCommand =
+  | load(name: Name)                  // print a companion
+  | change(name: Name, lines: Lines)  // change or create a companion, as in "cutoff 70"
 
 type Lines = List<Text> where it.size > 0
 
@@ -26,6 +32,8 @@ fn run(folder: Path, command: Command) {
     :save(name) => commands.save(folder, name, io.read_stdin().utf8_lossy())
     :load(name) => io.write_stdout(commands.load(folder, name))
     :change(name, lines) => commands.change(folder, name, lines)
+    :old(:load(name)) => io.write_stdout(old_firmware.load(folder, name))
+    :old(:change(name, lines)) => old_firmware.change(folder, name, lines)
   }
 }
 

@@ -83,3 +83,25 @@ test "every damaged companion is kept" with scenarios {
     for index, contents in damaged { expect read_file("bank/pad.damaged-{index + 1}") == contents }
   })
 }
+
+test "the old firmware loads a reduced sound, and its edits reach the new one" with scenarios {
+  with_pad(() => {
+    expect output("old load pad") == "cutoff 70\nresonance 23\nroute 1 lfo pitch 2"
+    expect output("old change pad 'cutoff 100' 'route 1 none' 'route 2 lfo pitch 2'") == ""
+    edited = pad.replace("9001", "12900").replace("route 1", "route 2")
+    expect output("load pad") == edited
+
+    expect output("change pad 'noise 5'") == ""
+    expect output("load pad") == "noise 5\n{edited}"
+  })
+}
+
+test "the old firmware takes only what its format can hold" with scenarios {
+  with_pad(() => {
+    for line in ["cutoff 128", "cutoff 1 slew=4", "route 5 none", "route 1 lfo pitch 64", "route"] {
+      expect presets("old change pad '{line}'").exit_code == 2
+    }
+
+    expect presets("old load bass") == failure(1, "there's no whole preset named bass")
+  })
+}

@@ -3,6 +3,7 @@
 //     cutoff 9001 curve=exponential slew=40
 //     route 1 lfo pitch 301 via=wheel
 import ./panel { Control }
+import ./patch { Patch }
 import ./sound { Curve, Knob, Route, Sound }
 
 pub data Mistake { message: Text }
@@ -34,6 +35,17 @@ pub fn route_line(slot: Size, held: Route?) -> Text {
   if route.curve is not :linear { line.add(" curve={route.curve.name}") }
   if route.via is some(control) { line.add(" via={control.name}") }
   line
+}
+
+pub fn write_patch(plain: Patch) -> Text {
+  var text = ""
+  for control in Control.all { text.add("{control.name} {plain.values[Int(control)]}\n") }
+  for slot, held in plain.routes {
+    route = held else continue
+    text.add("route {slot + 1} {route.source.name} {route.target.name} {route.depth}\n")
+  }
+
+  text
 }
 
 pub fn read_sound(text: Str) -> Sound {
@@ -74,6 +86,24 @@ pub fn edit_sound(edit rich: Sound, line: Str) {
       knob.value = read_number("a value", value, 0, sound.max_value)
       for option in words[2..] { set_knob_option(edit knob, option) }
     }
+    else => fail mistake(knob_form, line)
+  }
+}
+
+// Applies one line, which has the old firmware's ranges and no hidden settings.
+pub fn edit_patch(edit plain: Patch, line: Str) {
+  match line.words().list() {
+    ["route", slot, "none"] => plain.routes[read_slot(slot, patch.slot_count)] = none
+    ["route", slot, source, target, depth] => {
+      plain.routes[read_slot(slot, patch.slot_count)] = patch.Route {
+        source: read_control(source),
+        target: read_control(target),
+        depth: read_number("a depth", depth, -patch.max_depth, patch.max_depth),
+      }
+    }
+    ["route", ..] => fail mistake(route_form, line)
+    [control, value] =>
+      plain.values[Int(read_control(control))] = read_number("a value", value, 0, patch.max_value)
     else => fail mistake(knob_form, line)
   }
 }

@@ -3,10 +3,12 @@ import ./panel { Control, control_count }
 import ./seal
 
 pub const slot_count = 4
+pub const max_value = 127
+pub const max_depth = 63
 
 pub type Slot = Int where 0 <= it < slot_count
-pub type Value = Int where 0 <= it <= 127
-pub type Depth = Int where -63 <= it <= 63
+pub type Value = Int where 0 <= it <= max_value
+pub type Depth = Int where -max_depth <= it <= max_depth
 
 // The source moves the target, by as much as the depth says.
 pub data Route { source: Control, target: Control, depth: Depth }
