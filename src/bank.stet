@@ -1,4 +1,5 @@
 // A bank is a folder of presets. This module reads its files, and carries out a save's steps.
+import file_changes
 import io
 import ./patch { Patch }
 import ./preset { Preset }
@@ -45,6 +46,19 @@ fn Bank.pending_path(self, name: Name, side: Side) -> Path {
   "{@folder}/{name}.pending-{side.name}"
 }
 
+// Returns every name that has a preset's file, in order.
+pub fn Bank.names(self) -> List<Name> {
+  var names = Set<Name>()
+  for file in io.list_names(@folder) {
+    (stem, some("preset" | "pat" | "pending-a" | "pending-b")) = file.cut_last('.') else continue
+    if Name.of(stem) is some(name) { names.add(name) }
+  }
+
+  names.keys().sorted()
+}
+
+pub fn Bank.has_companion(self, name: Name) -> Bool { io.exists(companion_path(@folder, name)) }
+
 // Returns none if the companion is missing or damaged.
 pub fn read_companion(folder: Path, name: Name) -> Patch? {
   file = io.read(companion_path(folder, name), patch.file_size) catch e {
@@ -71,10 +85,8 @@ fn Bank.read_record(self, name: Name) -> Record? {
 }
 
 // `files` has to be what `read` returned since the bank was opened.
-pub fn Bank.save(edit self, name: Name, files: Files, saved: Preset) {
-  if files.companion is none and io.exists(companion_path(@folder, name)) {
-    @set_companion_aside(name)
-  }
+pub fn Bank.save(self, name: Name, files: Files, saved: Preset) {
+  if files.companion is none and @has_companion(name) { @set_companion_aside(name) }
 
   var is_committed = false
   for step in files.steps_to_save(saved) {
@@ -90,16 +102,21 @@ pub fn Bank.save(edit self, name: Name, files: Files, saved: Preset) {
 // Each of these calls syncs what it has changed before it returns.
 fn Bank.perform(self, name: Name, step: Step) {
   match step {
-    :clear(side) => {
-      pending = @pending_path(name, side)
-      if io.exists(pending) { io.remove(pending) }
-    }
+    :clear(side) => @remove_pending(name, side)
     :stage(side, companion) =>
       io.stage(companion_path(@folder, name), companion.encode(), at: @pending_path(name, side))
     :commit(record) => io.save(@rich_path(name), record.encode())
     :publish(side) => io.rename(@pending_path(name, side), companion_path(@folder, name))
   }
 }
+
+pub fn Bank.remove_pending(self, name: Name, side: Side) {
+  pending = @pending_path(name, side)
+  if io.exists(pending) { io.remove(pending) }
+}
+
+// Removes the hidden files that a crash during a `commit` leaves.
+pub fn Bank.remove_temporary_files(self) { _ = file_changes.remove_temps(@folder) }
 
 // A damaged companion may hold part of an edit, so it's kept under a name of its own.
 fn Bank.set_companion_aside(self, name: Name) {

@@ -10,7 +10,7 @@ pub data NoPreset { name: Name }
 pub fn save(folder: Path, name: Name, text: Str) {
   sound = notation.read_sound(text)
   io.make_folders(folder)
-  var presets = bank.open_to_edit(folder)
+  presets = bank.open_to_edit(folder)
   files = presets.read(name)
   ambiguities = files.recover()?.preset.ambiguities else []
   presets.save(name, files, Preset { sound, ambiguities })
@@ -29,7 +29,7 @@ pub fn change(folder: Path, name: Name, lines: [Text]) {
 }
 
 fn update<E>(folder: Path, name: Name, apply: fn(edit Preset) fails E) {
-  var presets = bank.open_to_edit(folder)
+  presets = bank.open_to_edit(folder)
   files = presets.read(name)
   var found = files.recover() else fail NoPreset { name }
   apply(edit found.preset)

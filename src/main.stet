@@ -6,6 +6,7 @@ import ./bank { Name }
 import ./commands
 import ./notation
 import ./old_firmware
+import ./startup
 
 // Keeps a synthesizer's presets in both its old and its new firmware's format.
 data Options {
@@ -14,6 +15,7 @@ data Options {
 }
 
 type Command =
+  | startup                           // finish interrupted saves, and fold in old edits
   | save(name: Name)                  // save the sound on standard input
   | load(name: Name)                  // print a sound
   | change(name: Name, lines: Lines)  // change controls or routes, as in "cutoff 9001"
@@ -27,14 +29,24 @@ type Lines = List<Text> where it.size > 0
 
 Options is cli.Cli { bank as "BANK", command as "COMMAND" }
 
-fn run(folder: Path, command: Command) {
+fn run(folder: Path, command: Command) -> u8 {
   match command {
+    :startup => return print_report(startup.run(folder))
     :save(name) => commands.save(folder, name, io.read_stdin().utf8_lossy())
     :load(name) => io.write_stdout(commands.load(folder, name))
     :change(name, lines) => commands.change(folder, name, lines)
     :old(:load(name)) => io.write_stdout(old_firmware.load(folder, name))
     :old(:change(name, lines)) => old_firmware.change(folder, name, lines)
   }
+
+  0
+}
+
+fn print_report(report: startup.Report) -> u8 {
+  io.write_stdout(report.text)
+  var exit_code: u8 = 0
+  for message in report.failures { exit_code = complain(1, message) }
+  exit_code
 }
 
 fn complain(exit_code: u8, message: Str) -> u8 {
@@ -44,13 +56,11 @@ fn complain(exit_code: u8, message: Str) -> u8 {
 fn main() -> u8 {
   options = cli.read<Options>("presets") catch e { return cli.report(e) }
   run(options.bank.path(), options.command) catch e {
-    return match e {
+    match e {
       notation.Mistake(mistake) => complain(2, mistake.message)
       commands.NoPreset(missing) => complain(1, "there's no whole preset named {missing.name}")
       bank.Trouble(trouble) => complain(1, trouble.message())
       io.Error(failure) => complain(1, failure.unquoted())
     }
   }
-
-  0
 }

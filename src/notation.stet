@@ -37,6 +37,26 @@ pub fn route_line(slot: Size, held: Route?) -> Text {
   line
 }
 
+// Returns a line for each control and each route that has changed.
+pub fn differences(before: Sound, after: Sound) -> List<Text> {
+  var lines = List<Text>()
+  for control in Control.all {
+    (was, now) = (before.knobs[Int(control)], after.knobs[Int(control)])
+    if was != now {
+      lines.push("{knob_line(control, was)} -> {knob_line(control, now)}")
+    }
+  }
+
+  for slot in 0..sound.slot_count {
+    (was, now) = (before.routes[slot], after.routes[slot])
+    if was != now {
+      lines.push("{route_line(slot, was)} -> {route_line(slot, now)}")
+    }
+  }
+
+  lines
+}
+
 pub fn write_patch(plain: Patch) -> Text {
   var text = ""
   for control in Control.all { text.add("{control.name} {plain.values[Int(control)]}\n") }

@@ -62,7 +62,7 @@ pub fn Files.recover(self) -> Recovery? {
     preset: Preset { sound: Sound.from_patch(try @companion) },
   }
 
-  is_interrupted = @has_pending[Int(record.side)]
+  is_interrupted = @is_interrupted()
   found = @companion else {
     verdict: Verdict = if is_interrupted and record.replaced is none {
       :interrupted
@@ -86,8 +86,17 @@ table judge(is_interrupted: Bool, is_edited: Bool) -> Verdict {
   true  | true  => :stale_and_edited
 }
 
-// The side that the next save uses. A pending file there is from a save that never took effect.
-pub fn Files.free_side(self) -> Side { @record?.side.other() else :a }
+// Returns the sides whose pending files are from a save that never took effect. While a committed
+// save is unfinished, there's no telling, and finishing it removes the other file anyway.
+pub fn Files.abandoned_sides(self) -> List<Side> {
+  // Removing them never removes the evidence that the companion is stale.
+  claim if @record is some(record) { not result.has(record.side) }
+
+  if @is_interrupted() { return [] }
+  Side.all.filter(side => @has_pending[Int(side)])
+}
+
+fn Files.is_interrupted(self) -> Bool { @record is some(record) and @has_pending[Int(record.side)] }
 
 // Each step has to be durable before the next one starts. All but `stage` are atomic.
 pub type Step =
@@ -97,7 +106,7 @@ pub type Step =
   | publish(Side)       // Rename the pending file over the companion.
 
 pub fn Files.steps_to_save(self, saved: Preset) -> List<Step> {
-  side = @free_side()
+  side = @record?.side.other() else :a
   [
     :clear(side),
     :stage(side, saved.sound.reduced()),

@@ -1,0 +1,50 @@
+// What the new firmware does as it starts: it brings each preset's two files back into step.
+import io
+import printf
+import ./bank { Bank, Name }
+import ./notation
+
+pub data Report { text: Text = "", failures: List<Text> = [] }
+
+// A preset that fails doesn't hold up the others.
+pub fn run(folder: Path) -> Report {
+  presets = bank.open_to_edit(folder)
+  var report = Report {}
+  for name in presets.names() {
+    settle(presets, name, edit report) catch e {
+      report.failures.push(match e {
+        bank.Trouble(trouble) => trouble.message()
+        io.Error(failure) => failure.unquoted()
+      })
+    }
+  }
+
+  presets.remove_temporary_files() catch e { report.failures.push(e.unquoted()) }
+  report
+}
+
+fn settle(presets: Bank, name: Name, edit report: Report) {
+  title = printf.replace_control_chars(name)
+  files = presets.read(name)
+  for side in files.abandoned_sides() {
+    presets.remove_pending(name, side)
+    report.text.add("{title}: discarded a save that stopped before it took effect\n")
+  }
+
+  found = files.recover() else {
+    if presets.has_companion(name) {
+      report.failures.push("{name}.pat is damaged, and has no rich preset to make it from")
+    }
+
+    return
+  }
+
+  if found.verdict is not :in_step { presets.save(name, files, found.preset) }
+
+  report.text.add("{title}: {found.verdict.explanation}\n")
+  if files.record is some(record) {
+    for line in notation.differences(record.preset.sound, found.preset.sound) {
+      report.text.add("  {line}\n")
+    }
+  }
+}
