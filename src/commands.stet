@@ -20,12 +20,24 @@ pub fn save(folder: Path, name: Name, text: Str) {
 pub fn load(folder: Path, name: Name) -> Text {
   found = bank.open_to_read(folder).read(name).recover() else fail NoPreset { name }
   notation.write_sound(found.preset.sound)
+    + notation.write_ambiguities(found.preset.ambiguities, "# ")
 }
 
 pub fn change(folder: Path, name: Name, lines: [Text]) {
   update(folder, name, (edit changed) => {
     for line in lines { notation.edit_sound(edit changed.sound, line) }
   })
+}
+
+// Returns what was dismissed, since an edit may have added to the list after it was last shown.
+pub fn dismiss(folder: Path, name: Name) -> Text {
+  var dismissed = ""
+  update(folder, name, (edit changed) => {
+    dismissed = notation.write_ambiguities(changed.ambiguities, "dismissed: ")
+    changed.ambiguities.clear()
+  })
+
+  dismissed
 }
 
 fn update<E>(folder: Path, name: Name, apply: fn(edit Preset) fails E) {

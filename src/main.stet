@@ -19,6 +19,7 @@ type Command =
   | save(name: Name)                  // save the sound on standard input
   | load(name: Name)                  // print a sound
   | change(name: Name, lines: Lines)  // change controls or routes, as in "cutoff 9001"
+  | dismiss(name: Name)               // stop listing a preset's ambiguous routes
   | old(OldCommand)                   // act as the old firmware would
 
 type OldCommand =
@@ -35,6 +36,7 @@ fn run(folder: Path, command: Command) -> u8 {
     :save(name) => commands.save(folder, name, io.read_stdin().utf8_lossy())
     :load(name) => io.write_stdout(commands.load(folder, name))
     :change(name, lines) => commands.change(folder, name, lines)
+    :dismiss(name) => io.write_stdout(commands.dismiss(folder, name))
     :old(:load(name)) => io.write_stdout(old_firmware.load(folder, name))
     :old(:change(name, lines)) => old_firmware.change(folder, name, lines)
   }

@@ -162,3 +162,25 @@ test "startup goes on past the files that it can't read, and leaves them alone" 
     for file in strangers { expect read_file("bank/{file}") == "?" }
   })
 }
+
+fn rewired_listing(margin: Str) -> Text {
+  """
+    {margin}route 1 is ambiguous: one route is gone and another is new, so it may be the same one rewired
+    {margin}  chosen:    route 1 lfo shape 260
+    {margin}  set aside: route 1 lfo pitch 301 via=wheel
+    """
+}
+
+test "an ambiguous route is listed until it's dismissed" with scenarios {
+  with_pad(() => {
+    expect output("old change pad 'route 1 lfo shape 2'") == ""
+    expect output("startup").ends_with(rewired_listing("  "))
+    expect output("change pad 'noise 5'") == ""
+    expect output("save pad", pad) == ""
+    expect output("startup") == "pad: in step\n{rewired_listing("  ")}"
+    expect output("load pad") == "{pad}\n{rewired_listing("# ")}"
+
+    expect output("dismiss pad") == rewired_listing("dismissed: ")
+    expect output("load pad") == pad
+  })
+}

@@ -4,6 +4,7 @@
 //     route 1 lfo pitch 301 via=wheel
 import ./panel { Control }
 import ./patch { Patch }
+import ./routes { Ambiguity }
 import ./sound { Curve, Knob, Route, Sound }
 
 pub data Mistake { message: Text }
@@ -29,7 +30,7 @@ fn knob_line(control: Control, knob: Knob) -> Text {
   line
 }
 
-pub fn route_line(slot: Size, held: Route?) -> Text {
+fn route_line(slot: Size, held: Route?) -> Text {
   route = held else return "route {slot + 1} none"
   var line = "route {slot + 1} {route.source.name} {route.target.name} {route.depth}"
   if route.curve is not :linear { line.add(" curve={route.curve.name}") }
@@ -55,6 +56,18 @@ pub fn differences(before: Sound, after: Sound) -> List<Text> {
   }
 
   lines
+}
+
+// Each version of a route is written as the line that would put it in its slot.
+pub fn write_ambiguities(ambiguities: [Ambiguity], margin: Str) -> Text {
+  var text = ""
+  for listed in ambiguities {
+    text.add("{margin}route {listed.slot + 1} is ambiguous: {listed.reason.explanation}\n")
+    text.add("{margin}  chosen:    {route_line(listed.slot, listed.chosen())}\n")
+    text.add("{margin}  set aside: {route_line(listed.slot, listed.set_aside())}\n")
+  }
+
+  text
 }
 
 pub fn write_patch(plain: Patch) -> Text {

@@ -3,15 +3,23 @@
 import ./patch { Slot, slot_count }
 import ./sound { Route, coarse_route, fine_route }
 
-pub type Reason =
-  | conflict  // An interrupted save changed a route that the edit depends on.
-  | twins     // Several routes have the same ends, and the edit could be to any of them.
-  | rewired   // A route is gone and another is new, which may be the same one with other ends.
-  | doubled   // The new route has the ends of one that the old firmware couldn't see.
+pub table Reason | explanation: Str {
+  conflict       | "it was edited in a stale companion, whose routes a newer save had changed"
+  twins          | "several routes had the same source and target, and it could be any of them"
+  rewired        | "one route is gone and another is new, so it may be the same one rewired"
+  doubled        | "it has the source and target of a route that the old firmware couldn't see"
+}
 
-// `rich` is what the slot held, and `edited` is our best reading of the edit. After a conflict the
-// slot keeps `rich`. Otherwise it gets `edited`.
+// `rich` is what the slot held, and `edited` is our best reading of the edit.
 pub data Ambiguity { slot: Slot, reason: Reason, rich: Route?, edited: Route? }
+
+pub fn Ambiguity.chosen(self) -> Route? {
+  if @reason is :conflict { @rich } else { @edited }
+}
+
+pub fn Ambiguity.set_aside(self) -> Route? {
+  if @reason is :conflict { @edited } else { @rich }
+}
 
 pub data Merge {
   rich: [Route?; sound.slot_count],
@@ -35,6 +43,8 @@ pub fn Merge.ambiguity(self, slot: Slot) -> Ambiguity? {
       and listed.rich == @rich[slot]
       and coarse_route(listed.edited) == @found[slot]
   }
+
+  claim if result is some(listed) { listed.chosen() == @route(slot) }
 
   // An edit that isn't listed has been folded in.
   claim if result is none and @found[slot] != @base[slot] {

@@ -47,4 +47,6 @@ fn settle(presets: Bank, name: Name, edit report: Report) {
       report.text.add("  {line}\n")
     }
   }
+
+  report.text.add(notation.write_ambiguities(found.preset.ambiguities, "  "))
 }
