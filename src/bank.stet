@@ -28,7 +28,15 @@ pub fn Trouble.message(self) -> Text {
 pub unique type Bank { folder: Path, _lock: io.Lock }
 
 pub fn open_to_read(folder: Path) -> Bank {
-  Bank { folder, _lock: io.lock("{folder}/", shared: true) }
+  lock = io.lock("{folder}/", shared: true)
+
+  // Don't show a save that a power cut would take back. But a failing disk's sounds should still
+  // load, so that they can be rescued.
+  io.sync(folder) catch e {
+    Log.line("presets: the latest save may not outlast a power cut: {e}")
+  }
+
+  Bank { folder, _lock: lock }
 }
 
 pub fn open_to_edit(folder: Path) -> Bank {

@@ -1,6 +1,7 @@
 // These tests run the real main on a simulated machine.
 import server/scenarios {
-  CommandResult, read_file, read_file_bytes, remove_file, run_command, write_file,
+  CommandResult, check_all_or_nothing, check_concurrent, power_loss, read_file, read_file_bytes,
+  remove_file, run_command, write_file,
 }
 
 const pad = """
@@ -182,5 +183,133 @@ test "an ambiguous route is listed until it's dismissed" with scenarios {
 
     expect output("dismiss pad") == rewired_listing("dismissed: ")
     expect output("load pad") == pad
+  })
+}
+
+const reduced_pad = "cutoff 70\nresonance 23\nroute 1 lfo pitch 2"
+const lead = "cutoff 2001 slew=9\nroute 1 wheel drive 4001 curve=stepped"
+const reduced_lead = "cutoff 15\nroute 1 wheel drive 31"
+
+test "wherever a save stops, both firmwares load a whole preset, and startup keeps it"
+    with scenarios {
+  with_pad(() => {
+    ended = simulate(() => presets("save pad", lead))
+
+    loaded = (output("load pad"), output("old load pad"))
+    if ended.exit_code == 0 { expect loaded == (lead, reduced_lead) }
+    expect loaded == (pad, reduced_pad)
+      or loaded == (lead, reduced_pad)
+      or loaded == (lead, reduced_lead)
+
+    expect not output("startup").contains("edited")
+    power_loss()
+    expect output("load pad") == loaded.0
+    expect output("old load pad") == if loaded.0 == lead { reduced_lead } else { reduced_pad }
+    expect output("startup") == "pad: in step"
+  })
+}
+
+test "wherever a save stops, an edit that follows is folded into the right sound" with scenarios {
+  with_pad(() => {
+    _ = simulate(() => presets("save pad", lead))
+
+    before = output("load pad")
+    expect output("old change pad 'noise 10'") == ""
+    expect output("startup").contains("edited")
+    expect output("load pad") == "noise 1290\n{before}"
+  })
+}
+
+test "wherever a save stops, turning the knob back isn't taken for the crash" with scenarios {
+  with_pad(() => {
+    first_companion = read_file_bytes("bank/pad.pat")
+    _ = simulate(() => presets("change pad 'cutoff 2001'"))
+
+    is_turned_back = output("old load pad") != reduced_pad
+    before = output("load pad")
+    expect output("old change pad 'cutoff 70'") == ""
+    expect read_file_bytes("bank/pad.pat") == first_companion
+    _ = output("startup")
+    expect output("load pad") == if is_turned_back { pad.replace("9001", "9030") } else { before }
+  })
+}
+
+test "wherever a first save stops, each firmware has the whole preset or none" with scenarios {
+  with_pad(() => {
+    _ = simulate(() => presets("save lead", lead))
+
+    if read_file_bytes("bank/lead.pat") is not none {
+      expect (output("load lead"), output("old load lead")) == (lead, reduced_lead)
+    }
+
+    _ = output("startup")
+    if read_file_bytes("bank/lead.preset") is not none {
+      expect (output("load lead"), output("old load lead")) == (lead, reduced_lead)
+    }
+  })
+}
+
+// Leaves the files as if a save of `lead` over `pad` had stopped just before its last rename.
+fn interrupt_save_of_lead() {
+  stale = read_file_bytes("bank/pad.pat") else panic("pad was saved")
+  expect output("save pad", lead) == ""
+  write_file("bank/pad.pending-b", read_file_bytes("bank/pad.pat") else panic("lead was saved"))
+  write_file("bank/pad.pat", stale)
+}
+
+test "startup explains a crash that's followed by edits" with scenarios {
+  with_pad(() => {
+    interrupt_save_of_lead()
+    expect output("old change pad 'noise 10' 'route 1 lfo pitch 9'") == ""
+    expect output("startup") == """
+      pad: a save was interrupted, and then the old firmware edited the stale companion
+        noise 0 -> noise 1290
+        route 1 is ambiguous: it was edited in a stale companion, whose routes a newer save had changed
+          chosen:    route 1 wheel drive 4001 curve=stepped
+          set aside: route 1 lfo pitch 1170
+      """
+  })
+}
+
+test "a second crash, during startup, changes nothing that the new firmware loads" with scenarios {
+  with_pad(() => {
+    interrupt_save_of_lead()
+    expect output("old change pad 'noise 10' 'route 1 lfo pitch 9'") == ""
+    before = output("load pad")
+    _ = simulate(() => presets("startup"))
+
+    expect output("load pad") == before
+    _ = output("startup")
+    expect output("load pad") == before
+    expect output("old load pad") == "noise 10\n{reduced_lead}"
+  })
+}
+
+test "a save on top of an interrupted one is all or nothing" with scenarios {
+  with_pad(() => {
+    interrupt_save_of_lead()
+    check_all_or_nothing("bank change pad 'cutoff 5001'", reads: ["bank load pad"], ignored_files: [
+      "bank/pad.preset",
+    ])
+  })
+}
+
+table Concurrent | arguments: Str {
+  noise          | "bank change pad 'noise 500'"
+  drive          | "bank change pad 'drive 700'"
+  dismiss        | "bank dismiss pad"
+  startup        | "bank startup"
+  load           | "bank load pad"
+}
+
+test "two commands at once act as if one ran after the other" (
+  first: Concurrent,
+  second: Concurrent,
+) with scenarios {
+  with_pad(() => {
+    expect output("old change pad 'cutoff 3' 'route 1 lfo shape 2'") == ""
+    check_concurrent(first.arguments, second.arguments, reads: [
+      "bank load pad", "bank old load pad",
+    ])
   })
 }
