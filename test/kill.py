@@ -1,0 +1,58 @@
+#!/usr/bin/env python3
+"""Kills the built program at a save's writes, syncs and renames, on a real disk."""
+import itertools
+import os
+import shutil
+import subprocess
+import sys
+
+PROGRAM = os.environ["PROGRAM"]
+
+
+def presets(*arguments, sound=""):
+    return subprocess.check_output([PROGRAM, *arguments], input=sound, text=True).splitlines()
+
+
+def cutoffs(bank):
+    """Returns the cutoff that the new firmware loads, and the one that the old firmware loads."""
+    lines = presets(bank, "load", "pad") + presets(bank, "old", "load", "pad")
+    return tuple(line.split(" ", 1)[1] for line in lines if line.startswith("cutoff "))
+
+
+def is_killed_saving(bank, call, count):
+    strace = ["strace", "-f", "-o", os.devnull, "-e", f"inject={call}:signal=KILL:when={count}"]
+    code = subprocess.call([*strace, PROGRAM, bank, "change", "pad", "cutoff 2001"])
+    assert code in (0, -9), code
+    return code != 0
+
+
+if not shutil.which("strace") or subprocess.call(["strace", "-o", os.devnull, "true"]) != 0:
+    with open(os.environ["SKIP_FILE"], "w") as reason:
+        reason.write("strace can't run here")
+    sys.exit()
+
+BEFORE, STALE, AFTER = ("9001 slew=4", "70"), ("2001 slew=4", "70"), ("2001 slew=4", "15")
+seen = set()
+for call in ["pwrite64", "fsync", "/^rename"]:
+    for count in itertools.count(1):
+        presets("bank", "save", "pad", sound="cutoff 9001 slew=4")
+        was_killed = is_killed_saving("bank", call, count)
+        left = cutoffs("bank")
+        if was_killed:
+            seen.add(left)
+
+        # A copy has other inodes and times, and has to be judged the same.
+        shutil.copytree("bank", "copy", copy_function=shutil.copyfile)
+        presets("copy", "old", "change", "pad", "noise 10")
+        for bank, noise in [("bank", "noise 0"), ("copy", "noise 1290")]:
+            report = presets(bank, "startup")
+            assert any("edited" in line for line in report) == (bank == "copy"), report
+            assert cutoffs(bank) == (BEFORE if left == BEFORE else AFTER), (call, count)
+            assert noise in presets(bank, "load", "pad")
+            assert sorted(os.listdir(bank)) == ["pad.pat", "pad.preset"], os.listdir(bank)
+            shutil.rmtree(bank)
+
+        if not was_killed:
+            break
+
+assert seen == {BEFORE, STALE, AFTER}, seen
