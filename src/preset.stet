@@ -44,8 +44,17 @@ pub fn Preset.folded(self, base: Patch, found: Patch) -> Preset {
     found.routes[slot] == base.routes[slot]
       or coarse_route(result.sound.routes[slot]) == found.routes[slot]
       or any listed in result.ambiguities {
-        listed.slot == slot and coarse_route(listed.edited) == found.routes[slot]
+        listed.slot == slot
+          and listed.rich == @sound.routes[slot]
+          and coarse_route(listed.edited) == found.routes[slot]
       }
+  }
+
+  // Each slot gets the merge's route, and none of its ambiguities is left out.
+  claim every slot in 0..patch.slot_count {
+    edits = Merge { rich: @sound.routes, base: base.routes, found: found.routes }
+    result.sound.routes[slot] == edits.route(slot)
+      and if edits.ambiguity(slot) is some(listed) { result.ambiguities.has(listed) }
   }
 
   // What was listed stays listed.
@@ -67,4 +76,24 @@ pub fn Preset.folded(self, base: Patch, found: Patch) -> Preset {
   }
 
   Preset { sound: Sound { knobs, routes: slots }, ambiguities }
+}
+
+// A route that the old firmware left as it was, in whatever slot, is kept whole or listed whole.
+pub proof fn moved_route_survives(
+  saved: Preset,
+  base: Patch,
+  found: Patch,
+  from: patch.Slot,
+  to: patch.Slot,
+) {
+  require base.routes[from] is not none and found.routes[to] == base.routes[from]
+
+  spec route = saved.sound.routes[from]
+  spec after = saved.folded(base, found)
+  claim after.sound.routes[from] == route
+    or after.sound.routes[to] == route
+    or any listed in after.ambiguities { listed.rich == route }
+
+  merge = Merge { rich: saved.sound.routes, base: base.routes, found: found.routes }
+  routes.unchanged_route_survives(merge, from, to)
 }
