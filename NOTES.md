@@ -22,3 +22,23 @@
    as an ambiguous route.
 5. An ambiguous route stays listed, with both of its versions, until I dismiss it.
 6. A file that the saver can't understand is never destroyed.
+
+## Other rules that a user would notice
+- A value is reduced by dividing by 128, toward zero. An edited value is multiplied by 129, and an
+  edited depth by 130, so that both span the rich range.
+- If the old firmware sets something to just what an interrupted save reduces to, the precise
+  version stays.
+- An ambiguous route plays as the old firmware left it, unless it conflicts with an interrupted save.
+  One conflict also holds back every route that changed slots, and lists those too.
+- `save` replaces the whole sound, even edits that no startup has folded in yet. Controls that it
+  leaves out are 0. It refuses input with no settings, which is what a failed pipe gives.
+- A control's line keeps the hidden settings that it leaves out. A route's line replaces the route.
+- A slew is 0 to 65535 ms.
+- A damaged companion is kept as NAME.damaged-N, and made again from the rich preset. With no rich
+  preset, startup reports it and leaves it.
+- A rich file that can't be read is reported, and none of that preset's files change. Move it away,
+  and the companion is imported.
+- Startup goes on past a preset that fails, and then exits with 1.
+- A name can't be empty, start with a dot or contain a slash. Startup ignores hidden files, except to
+  remove temporary ones that a crash left.
+- To delete a preset, remove both of its files.
