@@ -12,6 +12,10 @@
   that can't be undone. The companion is made again.
 - **What can be loaded when a preset's very first save stops?** Each firmware finds either the whole
   preset or, as before that save, none.
+- **What does the old firmware start from when it has no companion to load?** Here, a blank patch.
+  So if a stopped save left it none, only what it then sets to something else is an edit. But if a
+  companion is deleted or damaged, and the old firmware makes another before any save or startup has
+  taken effect, nothing shows that. Each difference from the lost companion then counts as an edit.
 
 ## Rules that must always hold
 1. A control or a route that I didn't touch under the old firmware keeps its full precision and its

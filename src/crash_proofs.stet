@@ -62,7 +62,8 @@ pub proof fn finished_save_leaves_nothing_to_do(before: Model, saved: Preset) {
   claim after.companion == saved.sound.reduced() and after.has_pending == [false, false]
 }
 
-// Edits are measured from just the companion that the old firmware was left with.
+// Edits are measured from just the companion that the old firmware was left with, or from a blank
+// patch if it was left with none.
 pub proof fn edits_are_told_from_crashes(
   before: Model,
   saved: Preset,
@@ -75,7 +76,18 @@ pub proof fn edits_are_told_from_crashes(
     found == Files { ..before.files, companion: edited }.recover()
   }
 
-  claim if done >= steps_to_commit and after.companion is some(given) {
-    found?.preset == saved.folded(given, edited)
+  spec given = after.companion else Patch {}
+  claim if done >= steps_to_commit { found?.preset == saved.folded(given, edited) }
+
+  // The report never passes an edit off as a crash, or speaks of a companion that wasn't there.
+  claim if done >= steps_to_commit and edited != given and edited != saved.sound.reduced() {
+    found?.verdict
+      == if done == step_count {
+        :edited
+      } else if after.companion is none {
+        :made_anew
+      } else {
+        :stale_and_edited
+      }
   }
 }

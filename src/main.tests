@@ -249,6 +249,41 @@ test "wherever a first save stops, each firmware has the whole preset or none" w
   })
 }
 
+test "wherever a first save stops, a patch that the old firmware then makes doesn't wipe it"
+    with scenarios {
+  with_pad(() => {
+    _ = simulate(() => presets("save lead", lead))
+
+    is_saved = presets("load lead").exit_code == 0
+    expect output("old change lead 'noise 10'") == ""
+    expect not output("startup").contains("stale")
+    expect output("load lead") == if is_saved { "noise 1290\n{lead}" } else { "noise 1290" }
+  })
+}
+
+// Leaves the files as if the first save of `pad` had stopped just before its last rename.
+fn interrupt_save_of_pad() {
+  write_file("bank/pad.pending-a", read_file_bytes("bank/pad.pat") else panic("pad was saved"))
+  remove_file("bank/pad.pat")
+}
+
+test "a patch that's made where a save left no companion is measured from a blank one"
+    with scenarios {
+  with_pad(() => {
+    interrupt_save_of_pad()
+    expect output("old change pad 'noise 10' 'route 1 wheel drive 9' 'route 2 lfo shape 1'") == ""
+    expect output("startup") == """
+      pad: a save was interrupted and left no companion, and then the old firmware made one
+        noise 0 -> noise 1290
+        route 2 none -> route 2 lfo shape 130
+        route 1 is ambiguous: it was edited in a companion that lacked the routes of a newer save
+          chosen:    route 1 lfo pitch 301 via=wheel
+          set aside: route 1 wheel drive 1170
+      """
+    expect output("old load pad") == "noise 10\n{reduced_pad}\nroute 2 lfo shape 1"
+  })
+}
+
 // Leaves the files as if a save of `lead` over `pad` had stopped just before its last rename.
 fn interrupt_save_of_lead() {
   stale = read_file_bytes("bank/pad.pat") else panic("pad was saved")
@@ -264,7 +299,7 @@ test "startup explains a crash that's followed by edits" with scenarios {
     expect output("startup") == """
       pad: a save was interrupted, and then the old firmware edited the stale companion
         noise 0 -> noise 1290
-        route 1 is ambiguous: it was edited in a stale companion, whose routes a newer save had changed
+        route 1 is ambiguous: it was edited in a companion that lacked the routes of a newer save
           chosen:    route 1 wheel drive 4001 curve=stepped
           set aside: route 1 lfo pitch 1170
       """

@@ -47,6 +47,7 @@ pub table Verdict  | explanation: Str {
   interrupted      | "a save was interrupted, and the newer sound stands"
   edited           | "edited under the old firmware"
   stale_and_edited | "a save was interrupted, and then the old firmware edited the stale companion"
+  made_anew        | "a save was interrupted and left no companion, and then the old firmware made one"
   imported         | "made under the old firmware"
   companion_lost   | "the companion was missing or damaged, and the rich preset stands"
 }
@@ -74,16 +75,22 @@ pub fn Files.recover(self) -> Recovery? {
   }
 
   current = record.preset.sound.reduced()
-  base = if is_interrupted { record.replaced else current } else { current }
+
+  // If the old firmware was left with no companion, it started from a blank patch.
+  base = if is_interrupted { record.replaced else Patch {} } else { current }
   is_edited = found != base and found != current
-  Recovery { verdict: judge(is_interrupted, is_edited), preset: record.preset.folded(base, found) }
+  Recovery {
+    verdict: judge(is_interrupted, is_edited, record.replaced is not none),
+    preset: record.preset.folded(base, found),
+  }
 }
 
-table judge(is_interrupted: Bool, is_edited: Bool) -> Verdict {
-  false | false => :in_step
-  true  | false => :interrupted
-  false | true  => :edited
-  true  | true  => :stale_and_edited
+table judge(is_interrupted: Bool, is_edited: Bool, had_companion: Bool) -> Verdict {
+  false | false | _     => :in_step
+  true  | false | _     => :interrupted
+  false | true  | _     => :edited
+  true  | true  | true  => :stale_and_edited
+  true  | true  | false => :made_anew
 }
 
 // Returns the sides whose pending files are from a save that never took effect. While a committed

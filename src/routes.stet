@@ -4,7 +4,7 @@ import ./patch { Slot, slot_count }
 import ./sound { Route, coarse_route, fine_route }
 
 pub table Reason | explanation: Str {
-  conflict       | "it was edited in a stale companion, whose routes a newer save had changed"
+  conflict       | "it was edited in a companion that lacked the routes of a newer save"
   twins          | "several routes had the same source and target, and it could be any of them"
   rewired        | "one route is gone and another is new, so it may be the same one rewired"
   doubled        | "it has the source and target of a route that the old firmware couldn't see"
