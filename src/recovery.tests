@@ -1,3 +1,6 @@
+import codec
+import ./notation
+
 fn pitched(value: sound.Value) -> Preset {
   var rich = Sound {}
   rich.knobs[0].value = value
@@ -41,4 +44,40 @@ test "a rich file reads back, unless it's cut short" (record: Record) {
   file = record.encode()
   expect decode(file) == record
   expect decode(file[..file.size - 1]) is none
+}
+
+// A later firmware might save this, with a setting that this one has never heard of.
+data LaterRecord { preset: Preset, side: Side, replaced: Patch?, tempo: Int }
+data SameRecord { preset: Preset, side: Side, replaced: Patch? }
+
+LaterRecord is Bytes
+SameRecord is Bytes
+
+test "a rich file with a setting that we don't know is refused, since a save would drop it" {
+  later = LaterRecord { preset: pitched(9001), side: :a, replaced: none, tempo: 120 }
+  expect decode(seal.wrap(:rich, bytes.encode(later))) is none
+
+  same = SameRecord { preset: later.preset, side: later.side, replaced: later.replaced }
+  expect decode(seal.wrap(:rich, bytes.encode(same)))?.preset == later.preset
+}
+
+const first_release_file = """
+  5052453283e4491da00edcc0e9ca828c157c78648317329f6028bac0008702c0e544e0e0e05000000000460000000000
+  00000000000082297c999ba104e437baa675c51df400c081e385173201459f602c9f28bac00087c0ce50192d01c0c544
+  c083f785173201459f602c9f28bac00087e0190401c0c544c0e544828c157edd7085173201459f602c9f28bac00087e0
+  190401c0c544c0e544e0e0e0e0e0e0e0e0e0e0e0e0e0e085173201459f602c9f28bac01731e039581bc0c4a1c06f47b0
+  0394912c9f69db00c0c5440000c0c5440000c0c5440000c0c54400192923c0ae16182800c0c5440000c0c5440000c0c5
+  440000c0c5440000c0c5440000c0c5440000c0c5440000c0c5440000c0c5440000c0c5440000c0c54400974f1775
+  """
+
+test "a rich file that the first release saved still loads" {
+  file = codec.from_hex(first_release_file.replace("\n", "")) else panic("it's hex")
+  record = decode(file) else panic("the file is refused")
+  expect record.preset.sound == notation.read_sound("""
+    cutoff 9001 curve=stepped slew=40
+    route 1 lfo shape 260
+    route 16 pedal volume -7001 curve=logarithmic
+    """)
+  expect record.preset.ambiguities.map(listed => listed.set_aside()?.via) == [:wheel]
+  expect record.side == :b and record.replaced == record.preset.sound.reduced()
 }
