@@ -1,9 +1,9 @@
 // A bank is a folder of presets. This module reads its files, and carries out a save's steps.
 import file_changes
 import io
-import ./patch { Patch }
+import ./patch
 import ./preset { Preset }
-import ./recovery { Files, Record, Side, Step }
+import ./recovery { Companion, Files, Record, Side, Step }
 
 // Hidden names are left to temporary files, and to what other systems put on a card.
 pub type Name = Text where is_name(it), "can't be empty, start with a dot or contain a slash"
@@ -65,16 +65,16 @@ pub fn Bank.names(self) -> List<Name> {
   names.keys().sorted()
 }
 
-pub fn Bank.has_companion(self, name: Name) -> Bool { io.exists(companion_path(@folder, name)) }
+pub fn read_companion(folder: Path, name: Name) -> Companion {
+  path = companion_path(folder, name)
+  file = io.read(path, patch.file_size) catch e {
+    if e.reason is not :missing | :too_large { fail e }
 
-// Returns none if the companion is missing or damaged.
-pub fn read_companion(folder: Path, name: Name) -> Patch? {
-  file = io.read(companion_path(folder, name), patch.file_size) catch e {
-    if e.reason is :missing | :too_large { return none }
-    fail e
+    // A link that leads nowhere can't be read, but it's there.
+    return if io.exists(path) { :damaged } else { :missing }
   }
 
-  patch.decode(file)
+  :whole(patch.decode(file) else return :damaged)
 }
 
 pub fn Bank.read(self, name: Name) -> Files {
@@ -94,8 +94,6 @@ fn Bank.read_record(self, name: Name) -> Record? {
 
 // `files` has to be what `read` returned since the bank was opened.
 pub fn Bank.save(self, name: Name, files: Files, saved: Preset) {
-  if files.companion is none and @has_companion(name) { @set_companion_aside(name) }
-
   var is_committed = false
   for step in files.steps_to_save(saved) {
     @perform(name, step) catch e {
@@ -110,6 +108,7 @@ pub fn Bank.save(self, name: Name, files: Files, saved: Preset) {
 // Each of these calls syncs what it has changed before it returns.
 fn Bank.perform(self, name: Name, step: Step) {
   match step {
+    :set_aside => @set_companion_aside(name)
     :clear(side) => @remove_pending(name, side)
     :stage(side, companion) =>
       io.stage(companion_path(@folder, name), companion.encode(), at: @pending_path(name, side))
@@ -126,7 +125,6 @@ pub fn Bank.remove_pending(self, name: Name, side: Side) {
 // Removes the hidden files that a crash during a `commit` leaves.
 pub fn Bank.remove_temporary_files(self) { _ = file_changes.remove_temps(@folder) }
 
-// A damaged companion may hold part of an edit, so it's kept under a name of its own.
 fn Bank.set_companion_aside(self, name: Name) {
   var number = 1
   while io.exists("{@folder}/{name}.damaged-{number}") { number += 1 }

@@ -2,64 +2,89 @@
 // any files at all, so they also cover a crash during the recovery from another.
 import ./patch { Patch }
 import ./preset { Preset }
-import ./recovery { Files, Step }
+import ./recovery { Companion, Files, Step }
 
-// `staged` is what each side's pending file holds, which is none if it's torn.
-pub data Model { files: Files, staged: [Patch?; 2] }
+// `staged` is what each side's pending file holds. Nothing reads a pending file, so a torn `stage`
+// leaves the same `files` as a whole one does.
+pub data Model { files: Files, staged: [Companion; 2] }
 
-fn Model.apply(edit self, step: Step) {
+// What a run has done to the disk so far.
+data Run {
+  disk: Model,
+  set_aside: Companion = :missing,  // what it moved to a name of its own
+  is_committed: Bool = false,
+  is_finished: Bool = false,
+}
+
+fn Run.apply(edit self, step: Step) {
+  edit files = @disk.files
+  edit staged = @disk.staged
   match step {
+    :set_aside => @set_aside = replace(edit files.companion, :missing)
     :clear(side) => {
-      @files.has_pending[Int(side)] = false
-      @staged[Int(side)] = none
+      files.has_pending[Int(side)] = false
+      staged[Int(side)] = :missing
     }
     :stage(side, companion) => {
-      @files.has_pending[Int(side)] = true
-      @staged[Int(side)] = companion
+      files.has_pending[Int(side)] = true
+      staged[Int(side)] = :whole(companion)
     }
-    :commit(record) => @files.record = record
+    :commit(record) => {
+      files.record = record
+      @is_committed = true
+    }
     :publish(side) => {
-      @files.has_pending[Int(side)] = false
-      @files.companion = @staged[Int(side)].take()
+      files.has_pending[Int(side)] = false
+      files.companion = replace(edit staged[Int(side)], :missing)
     }
   }
 }
 
-const steps_to_commit = 3
-const step_count = 5
+const max_steps = 6
 
-pub type StepsDone = Int where 0 <= it <= step_count
+pub type StepsDone = Int where 0 <= it <= max_steps
 
-// Returns the files that a save leaves. Nothing reads a pending file, so a torn `stage` leaves the
-// same ones as a whole one does.
-fn stopped_save(before: Model, saved: Preset, done: StepsDone) -> Files {
+fn stopped_save(before: Model, saved: Preset, done: StepsDone) -> Run {
   steps = before.files.steps_to_save(saved)
-  var disk = copy before
-  for at in 0..step_count {
-    if at < done { disk.apply(steps[at]) }
+  var run = Run { disk: before, is_finished: done >= steps.size }
+  for at in 0..max_steps {
+    if at < done and at < steps.size { run.apply(steps[at]) }
   }
 
-  disk.files
+  run
 }
 
 pub proof fn both_firmwares_load_a_whole_preset(before: Model, saved: Preset, done: StepsDone) {
-  spec after = stopped_save(before, saved, done)
-  claim after.companion == before.files.companion or after.companion == saved.sound.reduced()
+  spec run = stopped_save(before, saved, done)
+  spec after = run.disk.files
+  claim after.companion.loaded() == before.files.companion.loaded()
+    or after.companion == :whole(saved.sound.reduced())
   claim after.recover() == before.files.recover() or after.recover()?.preset == saved
 }
 
 pub proof fn stale_companion_never_wins(before: Model, saved: Preset, done: StepsDone) {
-  require done >= steps_to_commit
-
-  spec found = stopped_save(before, saved, done).recover()
-  claim found?.preset == saved
-  claim found?.verdict == if done == step_count { :in_step } else { :interrupted }
+  spec run = stopped_save(before, saved, done)
+  spec found = run.disk.files.recover()
+  claim if run.is_committed { found?.preset == saved }
+  claim if run.is_committed {
+    found?.verdict == if run.is_finished { :in_step } else { :interrupted }
+  }
 }
 
 pub proof fn finished_save_leaves_nothing_to_do(before: Model, saved: Preset) {
-  spec after = stopped_save(before, saved, step_count)
-  claim before.files.steps_to_save(saved).size == step_count
-  claim after.companion == saved.sound.reduced() and after.has_pending == [false, false]
+  spec run = stopped_save(before, saved, max_steps)
+  spec after = run.disk.files
+  claim run.is_finished and run.is_committed
+  claim after.companion == :whole(saved.sound.reduced()) and after.has_pending == [false, false]
+}
+
+pub proof fn damaged_companion_is_never_lost(before: Model, saved: Preset, done: StepsDone) {
+  spec run = stopped_save(before, saved, done)
+  claim if before.files.companion is :damaged {
+    run.disk.files.companion is :damaged or run.set_aside is :damaged
+  } else {
+    run.set_aside is :missing
+  }
 }
 
 // Edits are measured from just the companion that the old firmware was left with, or from a blank
@@ -70,21 +95,22 @@ pub proof fn edits_are_told_from_crashes(
   done: StepsDone,
   edited: Patch,
 ) {
-  spec after = stopped_save(before, saved, done)
-  spec found = Files { ..after, companion: edited }.recover()
-  claim if done < steps_to_commit {
-    found == Files { ..before.files, companion: edited }.recover()
+  spec run = stopped_save(before, saved, done)
+  spec after = run.disk.files
+  spec found = Files { ..after, companion: :whole(edited) }.recover()
+  claim if not run.is_committed {
+    found == Files { ..before.files, companion: :whole(edited) }.recover()
   }
 
-  spec given = after.companion else Patch {}
-  claim if done >= steps_to_commit { found?.preset == saved.folded(given, edited) }
+  spec given = after.companion.loaded() else Patch {}
+  claim if run.is_committed { found?.preset == saved.folded(given, edited) }
 
   // The report never passes an edit off as a crash, or speaks of a companion that wasn't there.
-  claim if done >= steps_to_commit and edited != given and edited != saved.sound.reduced() {
+  claim if run.is_committed and edited != given and edited != saved.sound.reduced() {
     found?.verdict
-      == if done == step_count {
+      == if run.is_finished {
         :edited
-      } else if after.companion is none {
+      } else if after.companion is :missing {
         :made_anew
       } else {
         :stale_and_edited

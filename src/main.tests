@@ -261,6 +261,56 @@ test "wherever a first save stops, a patch that the old firmware then makes does
   })
 }
 
+// Returns the contents of the damaged companions that have been set aside, in order.
+fn kept_companions() -> List<Text> {
+  [1, 2, 3].filter_map(number => read_file("bank/pad.damaged-{number}"))
+}
+
+test "wherever a run that meets a damaged companion stops, that's kept, and so is the sound"
+    with scenarios {
+  with_pad(() => {
+    write_file("bank/pad.damaged-1", "an earlier one")
+    write_file("bank/pad.pat", "PAT1 torn")
+    command = each("startup", "save pad")
+    ended = simulate(() => presets(command, lead))
+
+    loaded = output("load pad")
+    if ended.exit_code == 0 {
+      expect loaded == if command == "startup" { pad } else { lead }
+    }
+
+    expect loaded == pad or (loaded == lead and command != "startup")
+
+    // The old firmware had no preset before, and has either none or the whole one.
+    reduced = if loaded == pad { reduced_pad } else { reduced_lead }
+    if read_file("bank/pad.pat") == "PAT1 torn" {
+      expect kept_companions() == ["an earlier one"]
+    } else {
+      expect kept_companions() == ["an earlier one", "PAT1 torn"]
+      if read_file_bytes("bank/pad.pat") is not none { expect output("old load pad") == reduced }
+    }
+
+    recovered = presets("startup")
+    expect recovered.exit_code == 0 and not recovered.stdout.contains("edited")
+    power_loss()
+    expect (output("load pad"), output("old load pad")) == (loaded, reduced)
+    expect kept_companions() == ["an earlier one", "PAT1 torn"]
+  })
+}
+
+test "wherever a first save over a damaged companion stops, that's kept" with scenarios {
+  with_pad(() => {
+    remove_file("bank/pad.preset")
+    write_file("bank/pad.pat", "PAT1 torn")
+    _ = simulate(() => presets("save pad", lead))
+
+    expect read_file("bank/pad.pat") == "PAT1 torn" or kept_companions() == ["PAT1 torn"]
+    expect presets("save pad", lead).exit_code == 0
+    expect kept_companions() == ["PAT1 torn"]
+    expect (output("load pad"), output("old load pad")) == (lead, reduced_lead)
+  })
+}
+
 // Leaves the files as if the first save of `pad` had stopped just before its last rename.
 fn interrupt_save_of_pad() {
   write_file("bank/pad.pending-a", read_file_bytes("bank/pad.pat") else panic("pad was saved"))

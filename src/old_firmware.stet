@@ -24,5 +24,5 @@ pub fn change(folder: Path, name: Name, lines: [Text]) {
 // A real downgrade takes a restart, after which nothing is still on its way to the disk.
 fn read_after_restart(folder: Path, name: Name) -> Patch? {
   io.sync(folder)
-  bank.read_companion(folder, name)
+  bank.read_companion(folder, name).loaded()
 }

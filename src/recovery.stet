@@ -35,10 +35,18 @@ pub fn Record.encode(self) -> List<u8> {
 
 pub fn decode(file: [u8]) -> Record? { bytes.try_decode<Record>(try seal.unwrap(:rich, file)) }
 
+pub type Companion = missing | damaged | whole(Patch)
+
+// Returns what the old firmware loads.
+pub fn Companion.loaded(self) -> Patch? {
+  :whole(found) = self else return none
+  found
+}
+
 // What's on the disk for one preset.
 pub data Files {
   record: Record? = none,
-  companion: Patch? = none,             // none if it's missing or damaged
+  companion: Companion = :missing,
   has_pending: [Bool; 2] = [false; 2],  // for each side
 }
 
@@ -56,15 +64,15 @@ pub data Recovery { verdict: Verdict, preset: Preset }
 
 // Returns the preset that the new firmware loads, and why, or none if there's no preset.
 pub fn Files.recover(self) -> Recovery? {
-  claim (result is none) == (@record is none and @companion is none)
+  claim (result is none) == (@record is none and @companion is not :whole(_))
 
   record = @record else return Recovery {
     verdict: :imported,
-    preset: Preset { sound: Sound.from_patch(try @companion) },
+    preset: Preset { sound: Sound.from_patch(try @companion.loaded()) },
   }
 
   is_interrupted = @is_interrupted()
-  found = @companion else {
+  found = @companion.loaded() else {
     verdict: Verdict = if is_interrupted and record.replaced is none {
       :interrupted
     } else {
@@ -107,6 +115,7 @@ fn Files.is_interrupted(self) -> Bool { @record is some(record) and @has_pending
 
 // Each step has to be durable before the next one starts. All but `stage` are atomic.
 pub type Step =
+  | set_aside           // Rename the companion to a name that's free.
   | clear(Side)         // Remove the pending file, if there is one.
   | stage(Side, Patch)  // Write the pending file.
   | commit(Record)      // Replace the rich file. This is when the save takes effect.
@@ -114,11 +123,15 @@ pub type Step =
 
 pub fn Files.steps_to_save(self, saved: Preset) -> List<Step> {
   side = @record?.side.other() else :a
-  [
+  var steps: List<Step> = [
     :clear(side),
     :stage(side, saved.sound.reduced()),
-    :commit(Record { preset: saved, side, replaced: @companion }),
+    :commit(Record { preset: saved, side, replaced: @companion.loaded() }),
     :clear(side.other()),
     :publish(side),
   ]
+
+  // A damaged companion may hold part of an edit, so it's kept.
+  if @companion is :damaged { steps.insert(0, :set_aside) }
+  steps
 }

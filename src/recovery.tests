@@ -11,7 +11,11 @@ fn pitched(value: sound.Value) -> Preset {
 fn files_with(companion: sound.Value?, pending: Side?) -> Files {
   Files {
     record: Record { preset: pitched(9001), side: :b, replaced: pitched(1001).sound.reduced() },
-    companion: companion.map(value => pitched(value).sound.reduced()),
+    companion: if companion is some(value) {
+      :whole(pitched(value).sound.reduced())
+    } else {
+      :missing
+    },
     has_pending: [pending == :a, pending == :b],
   }
 }
@@ -32,7 +36,7 @@ test outcome {
 }
 
 test "a companion by itself is imported" {
-  expect Files { companion: pitched(1290).sound.reduced() }.recover()
+  expect Files { companion: :whole(pitched(1290).sound.reduced()) }.recover()
     == Recovery { verdict: :imported, preset: pitched(1290) }
 }
 

@@ -32,7 +32,7 @@ fn settle(presets: Bank, name: Name, edit report: Report) {
   }
 
   found = files.recover() else {
-    if presets.has_companion(name) {
+    if files.companion is :damaged {
       report.failures.push("{name}.pat is damaged, and has no rich preset to make it from")
     }
 

@@ -16,3 +16,9 @@ code=0
 flock bank timeout 1 "$PROGRAM" bank change 'warm pad' 'noise 6' || code=$?
 test "$code" = 124
 "$PROGRAM" bank load 'warm pad' | grep -x 'noise 5'
+
+# A companion that's a link to nowhere counts as damaged, and is kept.
+ln -sf gone 'bank/warm pad.pat'
+"$PROGRAM" bank startup
+test "$(readlink 'bank/warm pad.damaged-1')" = gone
+"$PROGRAM" bank old load 'warm pad' | grep -x 'cutoff 70'
