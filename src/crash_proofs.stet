@@ -1,8 +1,8 @@
-// Proofs about a save that stops after any of its steps, on a model of the disk. They start from
-// any files at all, so they also cover a crash during the recovery from another.
+// Proofs about a save or a startup that stops after any of its steps, on a model of the disk. They
+// start from any files at all, so they also cover a crash during the recovery from another.
 import ./patch { Patch }
 import ./preset { Preset }
-import ./recovery { Companion, Files, Step }
+import ./recovery { Companion, Files, Side, Step }
 
 // `staged` is what each side's pending file holds. Nothing reads a pending file, so a torn `stage`
 // leaves the same `files` as a whole one does.
@@ -115,5 +115,49 @@ pub proof fn edits_are_told_from_crashes(
       } else {
         :stale_and_edited
       }
+  }
+}
+
+// Startup first discards abandoned pending files, and then saves the preset unless it's in step.
+
+fn discarded(before: Model, side: Side) -> Files {
+  var run = Run { disk: before }
+  run.apply(:clear(side))
+  run.disk.files
+}
+
+// So startup can stop after any discard, or go on with the files as it read them.
+pub proof fn discarding_changes_nothing(
+  before: Model,
+  side: Side,
+  companion: Companion,
+  saved: Preset,
+) {
+  require before.files.abandoned_sides().has(side)
+
+  spec after = discarded(before, side)
+  claim after.record == before.files.record and after.companion == before.files.companion
+
+  // That's so whatever the old firmware does to the companion next.
+  claim Files { ..after, companion }.recover() == Files { ..before.files, companion }.recover()
+  claim after.steps_to_save(saved) == before.files.steps_to_save(saved)
+  claim after.abandoned_sides().has(side.other())
+    == before.files.abandoned_sides().has(side.other())
+}
+
+pub proof fn stopped_startup_loads_the_same_preset(before: Model, found: Preset, done: StepsDone) {
+  require before.files.recover()?.preset == found
+
+  claim stopped_save(before, found, done).disk.files.recover()?.preset == found
+
+  both_firmwares_load_a_whole_preset(before, found, done)
+}
+
+pub proof fn preset_in_step_needs_no_save(files: Files, side: Side) {
+  spec found = files.recover()
+  claim if found is some(settled) and settled.verdict is :in_step {
+    files.record?.preset == settled.preset
+      and files.companion == :whole(settled.preset.sound.reduced())
+      and files.abandoned_sides().has(side) == files.has_pending[Int(side)]
   }
 }

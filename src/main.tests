@@ -370,6 +370,23 @@ test "a second crash, during startup, changes nothing that the new firmware load
   })
 }
 
+test "wherever startup stops, it discards only the pending file that never took effect"
+    with scenarios {
+  with_pad(() => {
+    is_stale = each(false, true)
+    if is_stale { interrupt_save_of_lead() }
+    write_file(if is_stale { "bank/pad.pending-a" } else { "bank/pad.pending-b" }, "PA")
+    _ = simulate(() => presets("startup"))
+
+    rich = if is_stale { lead } else { pad }
+    expect output("load pad") == rich
+    expect output("old change pad 'noise 10'") == ""
+    expect output("startup").contains("edited")
+    expect output("load pad") == "noise 1290\n{rich}"
+    expect ["a", "b"].all(side => read_file_bytes("bank/pad.pending-{side}") is none)
+  })
+}
+
 test "a save on top of an interrupted one is all or nothing" with scenarios {
   with_pad(() => {
     interrupt_save_of_lead()
