@@ -94,6 +94,19 @@ fn Bank.read_record(self, name: Name) -> Record? {
 
 // `files` has to be what `read` returned since the bank was opened.
 pub fn Bank.save(self, name: Name, files: Files, saved: Preset) {
+  claim never uses files except [Bank.perform]
+
+  // It takes just the steps that crash_proofs.stet is about, in order, and stops if one fails.
+  claim before Bank.perform(_, performed_on, step) {
+    performed_on == name
+      and files.steps_to_save(saved).get(Bank.perform.calls.size) == step
+      and Bank.perform never failed
+  }
+
+  claim if succeeds {
+    Bank.perform.calls.size == files.steps_to_save(saved).size and Bank.perform never failed
+  }
+
   var is_committed = false
   for step in files.steps_to_save(saved) {
     @perform(name, step) catch e {
@@ -103,6 +116,15 @@ pub fn Bank.save(self, name: Name, files: Files, saved: Preset) {
 
     if step is :commit(_) { is_committed = true }
   }
+}
+
+// Removes the pending file of a save that never took effect.
+pub fn Bank.discard(self, name: Name, files: Files, side: Side) {
+  proved require files.abandoned_sides().has(side)
+  claim never uses files except [Bank.perform]
+  claim before Bank.perform(_, performed_on, step) { performed_on == name and step == :clear(side) }
+
+  @perform(name, :clear(side))
 }
 
 // Each of these calls syncs what it has changed before it returns.
@@ -117,7 +139,7 @@ fn Bank.perform(self, name: Name, step: Step) {
   }
 }
 
-pub fn Bank.remove_pending(self, name: Name, side: Side) {
+fn Bank.remove_pending(self, name: Name, side: Side) {
   pending = @pending_path(name, side)
   if io.exists(pending) { io.remove(pending) }
 }

@@ -18,6 +18,8 @@ pub fn save(folder: Path, name: Name, text: Str) {
 
 // This writes nothing, so it works on a disk that's full.
 pub fn load(folder: Path, name: Name) -> Text {
+  claim never uses files except [files.read, io.lock, io.sync]
+
   found = bank.open_to_read(folder).read(name).recover() else fail NoPreset { name }
   notation.write_sound(found.preset.sound)
     + notation.write_ambiguities(found.preset.ambiguities, "# ")

@@ -30,6 +30,23 @@ type Lines = List<Text> where it.size > 0
 
 Options is cli.Cli { bank as "BANK", command as "COMMAND" }
 
+// A preset's files change only by the steps of a save or a discard, apart from the stand-in's
+// edits.
+claim never uses files except [
+  files.read,
+  io.lock,
+  io.sync,
+  io.make_folders,
+  bank.Bank.save,
+  bank.Bank.discard,
+  bank.Bank.remove_temporary_files,
+  old_firmware.change,
+]
+
+// Those are planned from what was just read, so a rich file that can't be read stops them both.
+claim before bank.Bank.save(_, name, files, _) { last bank.Bank.read(_, name) returned files }
+claim before bank.Bank.discard(_, name, files, _) { last bank.Bank.read(_, name) returned files }
+
 fn run(folder: Path, command: Command) -> u8 {
   match command {
     :startup => return print_report(startup.run(folder))

@@ -27,7 +27,7 @@ fn settle(presets: Bank, name: Name, edit report: Report) {
   title = printf.replace_control_chars(name)
   files = presets.read(name)
   for side in files.abandoned_sides() {
-    presets.remove_pending(name, side)
+    presets.discard(name, files, side)
     report.text.add("{title}: discarded a save that stopped before it took effect\n")
   }
 
