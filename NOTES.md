@@ -32,6 +32,8 @@
   edited depth by 130, so that both span the rich range.
 - If the old firmware sets something to just what an interrupted save reduces to, the precise
   version stays.
+- A slot whose route has just one new end is listed as rewired, even if that could be read as routes
+  moving. It isn't if the route that left it or arrived in it moved with its depth unchanged.
 - An ambiguous route plays as the old firmware left it, unless it conflicts with an interrupted save.
   One conflict also holds back every route that changed slots, and lists those too.
 - `save` replaces the whole sound, even edits that no startup has folded in yet. Controls that it

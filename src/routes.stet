@@ -113,7 +113,20 @@ fn Merge.pairings(self, route: patch.Route?) -> Int {
 }
 
 fn Merge.is_rewired(self, slot: Slot) -> Bool {
-  any other in 0..slot_count { @may_be_rewired(slot, other) or @may_be_rewired(other, slot) }
+  @may_have_new_end(slot)
+    or any other in 0..slot_count { @may_be_rewired(slot, other) or @may_be_rewired(other, slot) }
+}
+
+// Whether the slot's route may have had one end changed. That can also be read as routes that moved
+// and got new depths, so only a move with the same depth rules it out.
+fn Merge.may_have_new_end(self, slot: Slot) -> Bool {
+  was = @base[slot] else return false
+  now = @found[slot] else return false
+  is_explained = any other in 0..slot_count {
+    @is_touched(other) and (@found[other] == was or @base[other] == now)
+  }
+
+  (was.source == now.source) != (was.target == now.target) and not is_explained
 }
 
 // Whether a route vanished from one slot, and the other has a new one that shares its slot or an

@@ -68,6 +68,24 @@ test "a route that's rewired and shifted is listed too" {
     == Outcome { routes: [sweep, plain, none, none], listed: [(1, :rewired), (2, :rewired)] }
 }
 
+const tremolo = Route { source: :lfo, target: :volume, depth: 5001, via: :pedal }
+
+test "a route that's given the ends of one that's removed is listed" {
+  retargeted = Route { ..tremolo, depth: 260 }
+  expect merged([vibrato, tremolo, none, none], [retargeted, none, none, none])
+    == Outcome { routes: [retargeted, none, none, none], listed: [(0, :rewired)] }
+
+  // With the other's depth too, it's that route, shifted.
+  expect merged([vibrato, tremolo, none, none], [tremolo, none, none, none])
+    == Outcome { routes: [tremolo, none, none, none] }
+}
+
+test "two routes that trade targets and keep their depths are both listed" {
+  found: Slots = [Route { ..tremolo, depth: 260 }, Route { ..vibrato, depth: 5070 }, none, none]
+  expect merged([vibrato, tremolo, none, none], found)
+    == Outcome { routes: found, listed: [(0, :rewired), (1, :rewired)] }
+}
+
 test "when one of two twins is left in the other's slot, its depth says which is likelier" {
   expect merged([vibrato, deep_vibrato, none, none], [deep_vibrato, none, none, none])
     == Outcome { routes: [deep_vibrato, none, none, none], listed: [(0, :twins), (1, :twins)] }
