@@ -57,6 +57,12 @@ pub fn Preset.folded(self, base: Patch, found: Patch) -> Preset {
       and if edits.ambiguity(slot) is some(listed) { result.ambiguities.has(listed) }
   }
 
+  // Nothing else is added to the list.
+  claim every at in @ambiguities.size..result.ambiguities.size {
+    edits = Merge { rich: @sound.routes, base: base.routes, found: found.routes }
+    edits.ambiguity(result.ambiguities[at].slot) == result.ambiguities[at]
+  }
+
   // What was listed stays listed.
   claim result.ambiguities.first_items(@ambiguities.size) == @ambiguities
 

@@ -1,4 +1,4 @@
-// What can become of a route's hidden settings, from the musician's side. These use none of
+// What can become of a route's hidden settings, and which edits are listed. These use none of
 // routes.stet's helpers, so that a slip in one can't change the claims too.
 import ./patch { Slot, slot_count }
 import ./routes { Merge }
@@ -119,4 +119,107 @@ pub proof fn hidden_settings_stay_with_their_route(merge: Merge, to: Slot) {
           and (from == to or not differ_only_in_depth(merge.route(from), now))
       }
   }
+}
+
+// The edit was made to a route that a newer save had changed, or is part of a move beside one that
+// was.
+spec fn is_conflict(merge: Merge, slot: Slot) -> Bool {
+  not was_seen(merge, slot)
+    or (has_unseen_edit(merge) and any other in 0..slot_count {
+      other != slot
+        and (have_both_ends(taken(merge, slot), put(merge, other))
+          or have_both_ends(taken(merge, other), put(merge, slot)))
+    })
+}
+
+// Whether a route with these ends both left a slot and arrived in one, in more than one way.
+spec fn has_several_matches(merge: Merge, route: patch.Route?) -> Bool {
+  any from in 0..slot_count {
+    any to in 0..slot_count {
+      have_both_ends(taken(merge, from), route)
+        and have_both_ends(put(merge, to), route)
+        and not is_only_match(merge, from, to)
+    }
+  }
+}
+
+spec fn has_twins(merge: Merge, slot: Slot) -> Bool {
+  was = merge.base[slot]
+  is_one_of_lookalikes = was is not none
+    and any other in 0..slot_count { other != slot and merge.base[other] == was }
+    and any other in 0..slot_count { merge.found[other] == was }
+  is_one_of_lookalikes
+    or has_several_matches(merge, was)
+    or has_several_matches(merge, merge.found[slot])
+}
+
+spec fn is_gone(merge: Merge, slot: Slot) -> Bool {
+  taken(merge, slot) is not none
+    and every other in 0..slot_count { not have_both_ends(taken(merge, slot), put(merge, other)) }
+}
+
+spec fn is_new(merge: Merge, slot: Slot) -> Bool {
+  put(merge, slot) is not none
+    and every other in 0..slot_count { not have_both_ends(taken(merge, other), put(merge, slot)) }
+}
+
+spec fn may_be_rewired(merge: Merge, from: Slot, to: Slot) -> Bool {
+  (was, now) = (taken(merge, from), put(merge, to))
+  has_one_new_end = from == to
+    and have_an_end(was, now)
+    and not have_both_ends(was, now)
+    and every other in 0..slot_count { put(merge, other) != was and taken(merge, other) != now }
+  has_one_new_end
+    or (is_gone(merge, from) and is_new(merge, to) and (from == to or have_an_end(was, now)))
+}
+
+spec fn is_rewired(merge: Merge, slot: Slot) -> Bool {
+  any other in 0..slot_count {
+    may_be_rewired(merge, slot, other) or may_be_rewired(merge, other, slot)
+  }
+}
+
+spec fn doubles_unseen_route(merge: Merge, slot: Slot) -> Bool {
+  is_new(merge, slot) and any other in 0..sound.slot_count {
+    have_both_ends(coarse_route(merge.rich[other]), put(merge, slot))
+      and (other >= slot_count or not was_seen(merge, other))
+  }
+}
+
+// An edit is listed for the first of these reasons that applies, and otherwise not at all.
+pub proof fn edits_are_listed_for_these_reasons(merge: Merge, slot: Slot) {
+  spec reason = merge.ambiguity(slot)?.reason
+  spec is_edit =
+    merge.found[slot] != merge.base[slot] and merge.found[slot] != coarse_route(merge.rich[slot])
+  claim if not is_edit { reason is none }
+  claim if is_edit { (reason == :conflict) == is_conflict(merge, slot) }
+  claim if is_edit and reason != :conflict { (reason == :twins) == has_twins(merge, slot) }
+  claim if is_edit and reason is not some(:conflict | :twins) {
+    (reason == :rewired) == is_rewired(merge, slot)
+  }
+
+  claim if is_edit and reason is not some(:conflict | :twins | :rewired) {
+    (reason == :doubled) == doubles_unseen_route(merge, slot)
+  }
+
+  prove every other in 0..slot_count {
+    if is_edit and (may_be_rewired(merge, slot, other) or may_be_rewired(merge, other, slot)) {
+      reason is some(:conflict | :twins | :rewired)
+    }
+  } by {
+    rewiring_is_listed(merge, slot, other)
+  }
+
+  only_rewiring_is_called_so(merge, slot)
+}
+
+proof fn rewiring_is_listed(merge: Merge, slot: Slot, other: Slot) {
+  spec is_listed = merge.ambiguity(slot)?.reason is some(:conflict | :twins | :rewired)
+    or merge.found[slot] == coarse_route(merge.rich[slot])
+  claim if may_be_rewired(merge, slot, other) { is_listed }
+  claim if may_be_rewired(merge, other, slot) { is_listed }
+}
+
+proof fn only_rewiring_is_called_so(merge: Merge, slot: Slot) {
+  claim if merge.ambiguity(slot)?.reason == :rewired { is_rewired(merge, slot) }
 }
