@@ -1,3 +1,4 @@
+import ./panel { Control }
 import ./sound { Route }
 
 fn with_first_knobs(values: [sound.Value]) -> Preset {
@@ -41,4 +42,86 @@ test "an ambiguous route is listed whole, and stays listed through later edits" 
 
 test "with no crash, the old firmware gets back just what it saved" (rich: Sound, found: Patch) {
   expect Preset { sound: rich }.folded(rich.reduced(), found).sound.reduced() == found
+}
+
+// These tests play a musician, who knows which route is which. Few ends and depths are drawn, so
+// that they often coincide.
+type Ends = Int where 0 <= it < 4
+type Amount = Int where 1 <= it <= 3
+type Slots = [Route?; patch.slot_count]
+
+// Each route has a `via` of its own, and a depth that the old firmware can't hold.
+fn numbered_route(number: patch.Slot, ends: Ends, amount: Amount) -> Route {
+  Route {
+    source: if ends < 2 { :lfo } else { :wheel },
+    target: if ends % 2 == 0 { :pitch } else { :cutoff },
+    depth: amount * 128 + 10 + number,
+    via: Control.all[number],
+  }
+}
+
+fn after_downgrade(before: Slots, after: Slots) -> Preset {
+  var saved = Preset { sound: Sound {} }, found = Patch {}
+  for slot in 0..patch.slot_count {
+    saved.sound.routes[slot] = before[slot]
+    found.routes[slot] = coarse_route(after[slot])
+  }
+
+  saved.folded(saved.sound.reduced(), found)
+}
+
+type Move = swap(patch.Slot, patch.Slot) | deepen(patch.Slot, Amount) | remove(patch.Slot)
+
+test "routes with different ends are followed through any moves, new depths and removals" (
+  amounts: [Amount?; patch.slot_count],
+  moves: List<Move>,
+) {
+  var before: Slots = [none; patch.slot_count]
+  for slot, amount in amounts {
+    before[slot] = amount.map(drawn => numbered_route(slot, slot, drawn))
+  }
+
+  var meant = copy before
+  for move in moves {
+    match move {
+      :swap(a, b) => meant.swap(a, b)
+      :remove(slot) => meant[slot] = none
+      :deepen(slot, amount) => if edit meant[slot] is some(route) {
+        original = before.first_where(held => held?.via == route.via) else panic("none is added")
+        route.depth = original?.depth else panic("it has a via")
+        if route.depth / 128 != amount { route.depth = amount * 130 }
+      }
+    }
+  }
+
+  expect after_downgrade(before, meant).sound.routes[..patch.slot_count] == meant
+}
+
+test "when any routes are changed in place, none silently loses or gains hidden settings" (
+  routes: [(Ends, Amount); patch.slot_count],
+  changes: [(Ends, Amount)?; patch.slot_count],
+) {
+  var before: Slots = [none; patch.slot_count], meant: Slots = [none; patch.slot_count]
+  for slot, (ends, amount) in routes {
+    before[slot] = numbered_route(slot, ends, amount)
+    (new_ends, new_amount) = changes[slot] else (ends, amount)
+    meant[slot] = numbered_route(slot, new_ends, new_amount)
+  }
+
+  folded = after_downgrade(before, meant)
+  for slot in 0..patch.slot_count {
+    (was, now) = (coarse_route(before[slot]), coarse_route(meant[slot]))
+
+    // With both of its ends changed it's another route, and an exact copy is taken for a move.
+    is_replaced = was?.source != now?.source and was?.target != now?.target
+    looks_moved = [0, 1, 2, 3].any(
+      other => other != slot
+        and coarse_route(before[other]) != coarse_route(meant[other])
+        and (coarse_route(meant[other]) == was or coarse_route(before[other]) == now)
+    )
+    if was != now and (is_replaced or looks_moved) { continue }
+
+    expect folded.sound.routes[slot]?.via == before[slot]?.via
+      or folded.ambiguities.any(listed => listed.slot == slot and listed.rich == before[slot])
+  }
 }
