@@ -33,6 +33,10 @@ pub fn change(folder: Path, name: Name, lines: [Text]) {
 
 // Returns what was dismissed, since an edit may have added to the list after it was last shown.
 pub fn dismiss(folder: Path, name: Name) -> Text {
+  claim before bank.Bank.save(_, dismissed_name, files, saved) {
+    dismissed_name == name and saved.sound == files.recover()?.preset.sound
+  }
+
   var dismissed = ""
   update(folder, name, (edit changed) => {
     dismissed = notation.write_ambiguities(changed.ambiguities, "dismissed: ")

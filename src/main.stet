@@ -48,6 +48,11 @@ claim before bank.Bank.save(_, name, files, _) { last bank.Bank.read(_, name) re
 claim before bank.Bank.discard(_, name, files, _) { last bank.Bank.read(_, name) returned files }
 
 fn run(folder: Path, command: Command) -> u8 {
+  // Every other command keeps the ambiguous routes, including those that it has just found.
+  claim before bank.Bank.save(_, name, files, saved) {
+    command == :dismiss(name) or saved.ambiguities == (files.recover()?.preset.ambiguities else [])
+  }
+
   match command {
     :startup => return print_report(startup.run(folder))
     :save(name) => commands.save(folder, name, io.read_stdin().utf8_lossy())

@@ -396,6 +396,75 @@ test "a save on top of an interrupted one is all or nothing" with scenarios {
   })
 }
 
+// Leaves `pad` with one route that a startup has listed, and another that none has seen yet.
+fn list_two_routes() {
+  expect output("old change pad 'route 1 lfo shape 2'") == ""
+  expect output("startup").ends_with(rewired_listing("  "))
+  expect output("old change pad 'route 2 pedal volume 5'") == ""
+}
+
+const two_routes = """
+  cutoff 9001 curve=exponential slew=40
+  resonance 3003 slew=5
+  route 1 lfo shape 260
+  route 2 pedal volume 650
+  route 5 pedal volume 7001
+  """
+
+fn two_listings(margin: Str) -> Text {
+  """
+    {rewired_listing(margin)}
+    {margin}route 2 is ambiguous: it has the source and target of a route that the old firmware couldn't see
+    {margin}  chosen:    route 2 pedal volume 650
+    {margin}  set aside: route 2 none
+    """
+}
+
+test "wherever a dismiss stops, every route is still listed or none is" with scenarios {
+  with_pad(() => {
+    list_two_routes()
+    ended = simulate(() => presets("dismiss pad"))
+
+    loaded = output("load pad")
+    expect loaded == two_routes or loaded == "{two_routes}\n{two_listings("# ")}"
+    if ended.exit_code == 0 {
+      expect (loaded, ended.stdout) == (two_routes, "{two_listings("dismissed: ")}\n")
+    }
+
+    _ = output("startup")
+    power_loss()
+    expect output("load pad") == loaded
+  })
+}
+
+test "wherever another command stops, each route stays listed, just once" with scenarios {
+  with_pad(() => {
+    list_two_routes()
+    command = each("startup", "save pad", "change pad 'route 1 none'")
+    _ = simulate(() => presets(command, lead))
+
+    expect listing("pad") == two_listings("# ").lines().map(line => copy line)
+    expect output("startup").ends_with(two_listings("  "))
+  })
+}
+
+// Returns the lines about ambiguous routes that `load` prints.
+fn listing(name: Str) -> List<Text> {
+  output("load {name}").lines().filter(line => line.starts_with("#")).map(line => copy line)
+}
+
+test "the list outlasts a lost companion, and taking a route back" with scenarios {
+  with_pad(() => {
+    list_two_routes()
+    expect output("change pad 'route 1 lfo pitch 301 via=wheel' 'route 2 none'") == ""
+    remove_file("bank/pad.pat")
+    expect output("startup").ends_with(two_listings("  "))
+    expect output("save lead", lead) == ""
+    expect output("dismiss lead") == ""
+    expect output("load pad") == "{pad}\n{two_listings("# ")}"
+  })
+}
+
 table Concurrent | arguments: Str {
   noise          | "bank change pad 'noise 500'"
   drive          | "bank change pad 'drive 700'"

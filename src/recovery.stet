@@ -66,6 +66,11 @@ pub data Recovery { verdict: Verdict, preset: Preset }
 pub fn Files.recover(self) -> Recovery? {
   claim (result is none) == (@record is none and @companion is not :whole(_))
 
+  // What the rich file lists stays listed, whatever became of the companion.
+  claim if @record?.preset.ambiguities is some(listed) {
+    result is some(found) and found.preset.ambiguities.first_items(listed.size) == listed
+  }
+
   record = @record else return Recovery {
     verdict: :imported,
     preset: Preset { sound: Sound.from_patch(try @companion.loaded()) },

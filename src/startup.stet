@@ -24,6 +24,9 @@ pub fn run(folder: Path) -> Report {
 }
 
 fn settle(presets: Bank, name: Name, edit report: Report) {
+  // Startup saves just what `load` would have shown.
+  claim before Bank.save(_, _, files, saved) { saved == files.recover()?.preset }
+
   title = printf.replace_control_chars(name)
   files = presets.read(name)
   for side in files.abandoned_sides() {
