@@ -1,7 +1,7 @@
 // These tests run the real main on a simulated machine.
 import server/scenarios {
   CommandResult, check_all_or_nothing, check_concurrent, power_loss, read_file, read_file_bytes,
-  remove_file, run_command, write_file,
+  remove_file, run_command, set_disk_fault, write_file,
 }
 
 const pad = """
@@ -482,5 +482,110 @@ test "two commands at once act as if one ran after the other" (
     check_concurrent(first.arguments, second.arguments, reads: [
       "bank load pad", "bank old load pad",
     ])
+  })
+}
+
+type Syncs = Int where 0 <= it <= 9  // how many succeed before the disk fails
+type Small = Int where 1 <= it <= 3
+
+// A command with a number of syncs may stop partway, so that the next finds what it left.
+type Action =
+  | save(Small, Syncs?)
+  | startup(Syncs?)
+  | dismiss(Syncs?)
+  | turn(Small)           // The old firmware turns the noise.
+  | rewire(Small, Small)  // It gives a slot's route a new target.
+
+type History = List<Action> where it.size <= 12
+
+fn stopping_after(syncs: Syncs?, arguments: Str, input: Str = "") -> CommandResult {
+  if syncs is some(count) { set_disk_fault(:error_after(count), optional: true) }
+  ended = presets(arguments, input)
+  set_disk_fault(:ok)
+  if syncs is none { expect ended.exit_code == 0 }
+  ended
+}
+
+// Each take differs from the others in every line that the old firmware sees.
+fn numbered_take(number: Small) -> Text {
+  """
+    noise {number}001 slew=7
+    cutoff {number}555 curve=stepped
+    route 1 lfo pitch {number}301 via=wheel
+    route 2 lfo shape {number}402 via=pedal
+    route 4 wheel drive {number}503 curve=exponential
+    route 9 pedal volume {number}604 via=lfo
+    """
+}
+
+// What `load` prints, in parts.
+data Shown { noise: Text, untouched: List<Text>, routes: List<Text>, listed: List<Text> }
+
+fn shown_in(text: Str) -> Shown {
+  var shown = Shown { noise: "", untouched: [], routes: [], listed: [] }
+  for line in text.lines() {
+    match line.words().list() {
+      ["#", ..] => shown.listed.push(line)
+      ["noise", ..] => shown.noise = line
+      ["route", "1" | "2" | "3", ..] => shown.routes.push(line)
+      else => shown.untouched.push(line)
+    }
+  }
+
+  shown
+}
+
+fn act(action: Action) -> CommandResult {
+  match action {
+    :save(number, syncs) => stopping_after(syncs, "save pad", numbered_take(number))
+    :startup(syncs) => stopping_after(syncs, "startup")
+    :dismiss(syncs) => stopping_after(syncs, "dismiss pad")
+    :turn(value) => stopping_after(none, "old change pad 'noise {value}'")
+    :rewire(slot, number) => {
+      target = ["decay", "attack", "volume"][number - 1]
+      stopping_after(none, "old change pad 'route {slot} lfo {target} 1'")
+    }
+  }
+}
+
+test "through any history of stopped commands and old edits, nothing is lost" (history: History)
+    with scenarios {
+  scenarios.run(main, autostart: false, () => {
+    expect output("save pad", numbered_take(1)) == ""
+    var before = shown_in(numbered_take(1))
+
+    // What each firmware loaded just after the rich file was last replaced.
+    var committed = copy before, given = shown_in(output("old load pad"))
+    for action in history {
+      rich_file = read_file_bytes("bank/pad.preset")
+      ended = act(action)
+      is_committed = read_file_bytes("bank/pad.preset") != rich_file
+      now = shown_in(output("load pad"))
+      if ended.exit_code == 0 and action is :save(_, _) | :dismiss(_) { expect is_committed }
+
+      match action {
+        :save(number, _) if is_committed => expect now
+          == Shown { ..shown_in(numbered_take(number)), listed: before.listed }
+        :dismiss(_) if is_committed => expect now == Shown { ..before, listed: [] }
+        :save(_, _) | :dismiss(_) | :startup(_) => expect now == before
+        :turn(value) => {
+          // A knob that ends up where the old firmware found it counts as untouched.
+          is_back = given.noise == "noise {value}"
+          noise = if is_back { committed.noise } else { "noise {value * 129} slew=7" }
+          expect now == Shown { ..before, noise }
+        }
+        :rewire(_, _) => {
+          expect (now.noise, now.untouched) == (before.noise, before.untouched)
+          expect now.listed.first_items(committed.listed.size) == committed.listed
+        }
+      }
+
+      if ended.exit_code == 0 and action is :startup(_) {
+        expect ended.stdout.ends_with(now.listed.map(line => "  {line[2..]}\n").join(""))
+      }
+
+      if is_committed { (committed, given) = (now, shown_in(output("old load pad"))) }
+      before = now
+    }
   })
 }
