@@ -72,6 +72,18 @@ test "a rich file that can't be read is left alone, and so is its companion" wit
   })
 }
 
+test "a disk that can't sync still lets a sound be rescued, but not changed" with scenarios {
+  with_pad(() => {
+    rich = read_file_bytes("bank/pad.preset")
+    set_disk_fault(:error)
+    ended = presets("load pad")
+    expect ended.exit_code == 0 and ended.stdout.contains("cutoff 9001 curve=exponential slew=40")
+    expect ended.stderr.starts_with("presets: the latest save may not outlast a power cut")
+    expect presets("change pad 'noise 1'").exit_code == 1
+    expect read_file_bytes("bank/pad.preset") == rich
+  })
+}
+
 test "every damaged companion is kept" with scenarios {
   with_pad(() => {
     damaged: List<Text> = ["PAT1", "long".repeat(99)]

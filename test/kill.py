@@ -2,6 +2,7 @@
 """Kills the built program at a save's writes, syncs and renames, on a real disk."""
 import itertools
 import os
+import pathlib
 import shutil
 import subprocess
 import sys
@@ -19,9 +20,9 @@ def cutoffs(bank):
     return tuple(line.split(" ", 1)[1] for line in lines if line.startswith("cutoff "))
 
 
-def is_killed_saving(bank, call, count):
+def is_killed(call, count, *arguments, sound=""):
     strace = ["strace", "-f", "-o", os.devnull, "-e", f"inject={call}:signal=KILL:when={count}"]
-    code = subprocess.call([*strace, PROGRAM, bank, "change", "pad", "cutoff 2001"])
+    code = subprocess.run([*strace, PROGRAM, *arguments], input=sound, text=True).returncode
     assert code in (0, -9), code
     return code != 0
 
@@ -32,11 +33,12 @@ if not shutil.which("strace") or subprocess.call(["strace", "-o", os.devnull, "t
     sys.exit()
 
 BEFORE, STALE, AFTER = ("9001 slew=4", "70"), ("2001 slew=4", "70"), ("2001 slew=4", "15")
+CALLS = ["pwrite64", "fsync", "/^rename"]
 seen = set()
-for call in ["pwrite64", "fsync", "/^rename"]:
+for call in CALLS:
     for count in itertools.count(1):
         presets("bank", "save", "pad", sound="cutoff 9001 slew=4")
-        was_killed = is_killed_saving("bank", call, count)
+        was_killed = is_killed(call, count, "bank", "change", "pad", "cutoff 2001")
         left = cutoffs("bank")
         if was_killed:
             seen.add(left)
@@ -56,3 +58,31 @@ for call in ["pwrite64", "fsync", "/^rename"]:
             break
 
 assert seen == {BEFORE, STALE, AFTER}, seen
+
+# A first save meets a damaged companion, and then the old firmware makes a patch of that name.
+SOUND, ROUTE = "cutoff 9001 slew=40", "route 1 lfo pitch 301 via=wheel"
+bank = pathlib.Path("bank")
+seen = set()
+for call in CALLS:
+    for count in itertools.count(1):
+        bank.mkdir()
+        (bank / "pad.pat").write_bytes(b"torn")
+        was_killed = is_killed(call, count, "bank", "save", "pad", sound=f"{SOUND}\n{ROUTE}")
+        [holder] = [file.name for file in bank.iterdir() if file.read_bytes() == b"torn"]
+        is_saved = (bank / "pad.preset").exists()
+        seen.add((holder, is_saved, (bank / "pad.pat").exists()))
+
+        presets("bank", "old", "change", "pad", "noise 10")
+        presets("bank", "startup")
+        loaded = [line for line in presets("bank", "load", "pad") if not line.endswith(" 0")]
+        assert loaded == ["noise 1290"] + ([SOUND, ROUTE] if is_saved else []), (call, count)
+        shutil.rmtree(bank)
+        if not was_killed:
+            break
+
+assert seen == {
+    ("pad.pat", False, True),
+    ("pad.damaged-1", False, False),
+    ("pad.damaged-1", True, False),
+    ("pad.damaged-1", True, True),
+}, seen
