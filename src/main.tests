@@ -221,6 +221,17 @@ test "wherever a save stops, both firmwares load a whole preset, and startup kee
   })
 }
 
+// No `load` comes between the save and the startup, since that would sync the folder itself.
+test "wherever a save stops, what startup then does outlasts a power cut" with scenarios {
+  with_pad(() => {
+    _ = simulate(() => presets("save pad", lead))
+
+    _ = output("startup")
+    power_loss()
+    expect output("startup") == "pad: in step"
+  })
+}
+
 test "wherever a save stops, an edit that follows is folded into the right sound" with scenarios {
   with_pad(() => {
     _ = simulate(() => presets("save pad", lead))
