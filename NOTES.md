@@ -30,12 +30,16 @@
 ## Other rules that a user would notice
 - A value is reduced by dividing by 128, toward zero. An edited value is multiplied by 129, and an
   edited depth by 130, so that both span the rich range.
+- Something that the old firmware changes and then puts back, with no startup or save in between,
+  counts as untouched. Until then, a further edit can also change what `load` lists for that edit.
 - If the old firmware sets something to just what an interrupted save reduces to, the precise
   version stays.
 - A slot whose route has just one new end is listed as rewired, even if that could be read as routes
   moving. It isn't if the route that left it or arrived in it moved with its depth unchanged.
 - An ambiguous route plays as the old firmware left it, unless it conflicts with an interrupted save.
   One conflict also holds back every route that changed slots, and lists those too.
+- `dismiss` clears the whole list, even routes that no startup has shown yet. It prints them once
+  it has finished, so one that's stopped may have cleared them without printing them.
 - `save` replaces the whole sound, even edits that no startup has folded in yet. Controls that it
   leaves out are 0. It refuses input with no settings, which is what a failed pipe gives.
 - A control's line keeps the hidden settings that it leaves out. A route's line replaces the route.

@@ -67,8 +67,8 @@ looks like an edit. The disk's renames have to be atomic through a power cut, as
 FAT's aren't.
 
 Routes are followed by their source and target, so they can change slots. An edit is listed as
-ambiguous if a route may have been rewired, has a twin with the same ends, doubles a route that the
-old firmware couldn't see, or conflicts with an interrupted save.
+ambiguous if a route may have been rewired, could be any of several with the same ends, doubles a
+route that the old firmware couldn't see, or conflicts with an interrupted save.
 
 ## What's proved, and what's tested
 
@@ -80,17 +80,44 @@ Proved, for every sound and every edit:
   that list. A route never changes if the old firmware had a stale one in its slot.
 - Both kinds of file read back as they were written.
 
-Proved of a save's steps, on a model of the disk in which each is durable before the next, starting
-from any files, including those that an earlier crash left (src/crash_proofs.stet):
+Proved of routes (src/route_proofs.stet):
+- A route with a new depth keeps its hidden settings, even in another slot, if no other changed
+  route has its ends and no conflict with an interrupted save holds it back.
+- Unless it's listed, a route loses its hidden settings only if the old firmware removed it: no
+  changed slot has its ends, and no route with new ends has its slot or one of its ends.
+- Hidden settings only ever go to a route with the same ends. Unless that's listed, just one route
+  could have supplied them, and that one isn't left behind as well.
+- An edit is listed for the four reasons above, as that file spells them out, and for no other.
+
+These go by what the companion shows. A route that's rewired into an exact copy of another, which
+is removed, looks just like a move, and is taken for one.
+
+Proved on a model of the disk in which each step is durable before the next, starting from any
+files, including those that an earlier crash left (src/crash_proofs.stet):
 - Wherever a save stops, each firmware loads what it did before, or the new preset.
 - Once the rich file is replaced, the new firmware loads just that sound, however stale the
   companion is.
-- Later edits are measured from the companion that the old firmware was really left with.
+- Later edits are measured from the companion that the old firmware was left with, or from a blank
+  patch if it was left with none. That holds only if nothing deletes or damages the companion in
+  between (NOTES.md).
+- Wherever a save stops, a damaged companion is still in place or has been set aside.
+- Wherever startup stops, the new firmware loads the same preset. Discarding an abandoned pending
+  file changes nothing about how the other files are read, even after a later edit.
+
+Proved of the commands:
+- They change a preset's files only by the model's steps, planned from what they've just read. A
+  save takes its steps in order, stops at the first that fails, and succeeds only after the last.
+  `old change` and the removal of hidden temporary files are outside this.
+- Every save keeps the whole list of ambiguous routes, except in a `dismiss` of that preset, which
+  keeps the sound. Startup saves just the preset that it recovered, and `load` changes no file.
 
 Only tested:
-- That the real file calls do what the model says. The tests kill the program, cut the power and
-  fail the disk during saves and recoveries on a simulated machine, and run commands two at a time.
-  test/kill.py kills the built program at each write, sync and rename of a save.
-- Which edits count as ambiguous, that a route with a new depth keeps its hidden settings, and that
-  the commands keep the list until it's dismissed.
-- That damaged files are kept, the text notation, and the reports.
+- That the real file calls do what the model says, which includes finding a free name for a damaged
+  companion, and the lock. The tests kill the program, cut the power and fail the disk during
+  saves, startups and dismissals on a simulated machine. They also run drawn histories of stopped
+  commands and old edits, and commands two at a time. test/kill.py kills the built program at each
+  write, sync and rename of a save, and of a first save over a damaged companion.
+- That a damaged file or a later firmware's is recognized as such, and that a rich file from the
+  first release still loads.
+- That startup gets to every preset, and that `save` and `change` store what you typed.
+- The text notation and the reports, including that the list of ambiguous routes is printed.
