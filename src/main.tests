@@ -357,17 +357,17 @@ test "a patch that's made where a save left no companion is measured from a blan
   })
 }
 
-// Leaves the files as if a save of `lead` over `pad` had stopped just before its last rename.
-fn interrupt_save_of_lead() {
+// Leaves the files as if a save over `pad` had stopped just before its last rename.
+fn interrupt_save_of(newer: Str) {
   stale = read_file_bytes("bank/pad.pat") else panic("pad was saved")
-  expect output("save pad", lead) == ""
-  write_file("bank/pad.pending-b", read_file_bytes("bank/pad.pat") else panic("lead was saved"))
+  expect output("save pad", newer) == ""
+  write_file("bank/pad.pending-b", read_file_bytes("bank/pad.pat") else panic("it was saved again"))
   write_file("bank/pad.pat", stale)
 }
 
 test "startup explains a crash that's followed by edits" with scenarios {
   with_pad(() => {
-    interrupt_save_of_lead()
+    interrupt_save_of(lead)
     expect output("old change pad 'noise 10' 'route 1 lfo pitch 9'") == ""
     expect output("startup") == """
       pad: a save was interrupted, and then the old firmware edited the stale companion
@@ -379,9 +379,25 @@ test "startup explains a crash that's followed by edits" with scenarios {
   })
 }
 
+test "removing a route that an interrupted save had moved isn't ignored" with scenarios {
+  with_pad(() => {
+    slot = each(2, 9)
+    moved = "route {slot} lfo pitch 301 via=wheel"
+    interrupt_save_of(moved)
+    expect output("old change pad 'route 1 none'") == ""
+    expect output("startup") == """
+      pad: a save was interrupted, and then the old firmware edited the stale companion
+        route {slot} is ambiguous: a newer save may have moved it here from a slot that was then edited
+          chosen:    {moved}
+          set aside: route {slot} none
+      """
+    expect listing("pad").size == 3
+  })
+}
+
 test "a second crash, during startup, changes nothing that the new firmware loads" with scenarios {
   with_pad(() => {
-    interrupt_save_of_lead()
+    interrupt_save_of(lead)
     expect output("old change pad 'noise 10' 'route 1 lfo pitch 9'") == ""
     before = output("load pad")
     _ = simulate(() => presets("startup"))
@@ -397,7 +413,7 @@ test "wherever startup stops, it discards only the pending file that never took 
     with scenarios {
   with_pad(() => {
     is_stale = each(false, true)
-    if is_stale { interrupt_save_of_lead() }
+    if is_stale { interrupt_save_of(lead) }
     write_file(if is_stale { "bank/pad.pending-a" } else { "bank/pad.pending-b" }, "PA")
     _ = simulate(() => presets("startup"))
 
@@ -412,7 +428,7 @@ test "wherever startup stops, it discards only the pending file that never took 
 
 test "a save on top of an interrupted one is all or nothing" with scenarios {
   with_pad(() => {
-    interrupt_save_of_lead()
+    interrupt_save_of(lead)
     check_all_or_nothing("bank change pad 'cutoff 5001'", reads: ["bank load pad"], ignored_files: [
       "bank/pad.preset",
     ])
