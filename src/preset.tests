@@ -97,6 +97,34 @@ test "routes with different ends are followed through any moves, new depths and 
   expect after_downgrade(before, meant).sound.routes[..patch.slot_count] == meant
 }
 
+type NearSlot = Int where 0 <= it < patch.slot_count + 2  // Two of these are hidden.
+
+test "however an interrupted save moved the routes, one that's removed is gone or listed" (
+  amounts: [Amount?; patch.slot_count],
+  swaps: List<(NearSlot, NearSlot)>,
+  removed: patch.Slot,
+  shifts_the_rest: Bool,
+) {
+  var saved = Preset { sound: Sound {} }
+  for slot, amount in amounts {
+    saved.sound.routes[slot] = amount.map(drawn => numbered_route(slot, slot, drawn))
+  }
+
+  (stale, route) = (saved.sound.reduced(), saved.sound.routes[removed])
+  if route is none { return }
+  for (a, b) in swaps { saved.sound.routes.swap(a, b) }
+
+  var found = copy stale
+  found.routes[removed] = none
+  if shifts_the_rest {
+    for slot in removed + 1..patch.slot_count { found.routes.swap(slot - 1, slot) }
+  }
+
+  folded = saved.folded(stale, found)
+  expect not folded.sound.routes.has(route)
+    or folded.ambiguities.any(listed => listed.chosen() == route)
+}
+
 test "when any routes are changed in place, none silently loses or gains hidden settings" (
   routes: [(Ends, Amount); patch.slot_count],
   changes: [(Ends, Amount)?; patch.slot_count],

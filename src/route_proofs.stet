@@ -1,6 +1,7 @@
 // What can become of a route's hidden settings, and which edits are listed. These use none of
 // routes.stet's helpers, so that a slip in one can't change the claims too.
-import ./patch { Slot, slot_count }
+import ./patch { Patch, Slot, slot_count }
+import ./preset { Preset }
 import ./routes { Merge }
 import ./sound { Route, coarse_route, fine_depth }
 
@@ -119,6 +120,21 @@ pub proof fn hidden_settings_stay_with_their_route(merge: Merge, to: Slot) {
           and (from == to or not differ_only_in_depth(merge.route(from), now))
       }
   }
+}
+
+// A route that the old firmware changed or removed never plays on unlisted, whichever slot a newer
+// save has put it in. If it's the only one with its ends, that slot is listed or is as it was left.
+pub proof fn edit_reaches_its_route(saved: Preset, base: Patch, found: Patch, from: Slot, at: Int) {
+  require found.routes[from] != base.routes[from] and 0 <= at < sound.slot_count
+  require every slot in 0..sound.slot_count {
+    have_both_ends(base.routes[from], coarse_route(saved.sound.routes[slot])) == (slot == at)
+  }
+
+  spec after = saved.folded(base, found)
+  claim (at < slot_count and coarse_route(after.sound.routes[at]) == found.routes[at])
+    or any listed in after.ambiguities {
+      listed.slot == at and listed.rich == saved.sound.routes[at]
+    }
 }
 
 // The edit was made to a route that a newer save had changed, or is part of a move beside one that
