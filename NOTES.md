@@ -38,6 +38,9 @@
   moving. It isn't if the route that left it or arrived in it moved with its depth unchanged.
 - An ambiguous route plays as the old firmware left it, unless it conflicts with an interrupted save.
   One conflict also holds back every route that changed slots, and lists those too.
+- A route that an interrupted save may have moved out of a slot that was then edited stays as it was
+  saved, and is listed in its new slot, even a hidden one. The rich file doesn't say what the hidden
+  slots held before, so one that had a route with the same ends all along is listed too.
 - `dismiss` clears the whole list, even routes that no startup has shown yet. It prints them once
   it has finished, so one that's stopped may have cleared them without printing them.
 - `save` replaces the whole sound, even edits that no startup has folded in yet. Controls that it

@@ -68,7 +68,8 @@ FAT's aren't.
 
 Routes are followed by their source and target, so they can change slots. An edit is listed as
 ambiguous if a route may have been rewired, could be any of several with the same ends, doubles a
-route that the old firmware couldn't see, or conflicts with an interrupted save.
+route that the old firmware couldn't see, or conflicts with an interrupted save. If that save may
+have moved the edited route to another slot, that slot is listed as well.
 
 ## What's proved, and what's tested
 
@@ -87,7 +88,9 @@ Proved of routes (src/route_proofs.stet):
   changed slot has its ends, and no route with new ends has its slot or one of its ends.
 - Hidden settings only ever go to a route with the same ends. Unless that's listed, just one route
   could have supplied them, and that one isn't left behind as well.
-- An edit is listed for the four reasons above, as that file spells them out, and for no other.
+- A route that the old firmware changed or removed doesn't play on unlisted in a slot that an
+  interrupted save moved it to, if no other route has its ends.
+- A slot is listed for the reasons above, as that file spells them out, and for no other.
 
 These go by what the companion shows. A route that's rewired into an exact copy of another, which
 is removed, looks just like a move, and is taken for one.

@@ -106,7 +106,8 @@ pub proof fn edits_are_told_from_crashes(
   claim if run.is_committed { found?.preset == saved.folded(given, edited) }
 
   // The report never passes an edit off as a crash, or speaks of a companion that wasn't there.
-  claim if run.is_committed and edited != given and edited != saved.sound.reduced() {
+  spec is_news = edited != saved.sound.reduced() or found?.preset != saved
+  claim if run.is_committed and edited != given and is_news {
     found?.verdict
       == if run.is_finished {
         :edited

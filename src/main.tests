@@ -395,6 +395,31 @@ test "removing a route that an interrupted save had moved isn't ignored" with sc
   })
 }
 
+test "the lines that are set aside give back a moved route's edit, without doubling it"
+    with scenarios {
+  with_pad(() => {
+    interrupt_save_of("route 2 lfo pitch 301")
+    expect output("old change pad 'route 1 lfo pitch 9'") == ""
+    for line in listing("pad") {
+      if line.strip_prefix("#   set aside: ") is some(route) {
+        expect output("change pad '{route}'") == ""
+      }
+    }
+
+    expect shown_in(output("load pad")).routes == ["route 1 lfo pitch 1170"]
+  })
+}
+
+test "wherever a save that moves a route stops, the crash alone lists nothing" with scenarios {
+  with_pad(() => {
+    moved = "route {each(2, 9)} lfo pitch 301 via=wheel"
+    _ = simulate(() => presets("save pad", moved))
+
+    expect not output("startup").contains("edited")
+    expect [pad, moved].has(output("load pad"))
+  })
+}
+
 test "a second crash, during startup, changes nothing that the new firmware loads" with scenarios {
   with_pad(() => {
     interrupt_save_of(lead)

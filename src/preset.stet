@@ -10,7 +10,8 @@ pub data Preset { sound: Sound, ambiguities: List<Ambiguity> = [] }
 // Folds in the edits that turned `base` into `found`. After a crash, `base` may be older than this
 // preset, so a difference from the preset itself doesn't show an edit.
 pub fn Preset.folded(self, base: Patch, found: Patch) -> Preset {
-  claim if found == base or found == @sound.reduced() { result == self }
+  claim if found == base { result == self }
+  claim if found == @sound.reduced() { result.sound == @sound }
 
   // What wasn't touched keeps its precision and its hidden settings.
   claim every at in 0..control_count {
@@ -57,10 +58,17 @@ pub fn Preset.folded(self, base: Patch, found: Patch) -> Preset {
       and if edits.ambiguity(slot) is some(listed) { result.ambiguities.has(listed) }
   }
 
+  claim every slot in 0..sound.slot_count {
+    edits = Merge { rich: @sound.routes, base: base.routes, found: found.routes }
+    if edits.displaced(slot) is some(listed) { result.ambiguities.has(listed) }
+  }
+
   // Nothing else is added to the list.
   claim every at in @ambiguities.size..result.ambiguities.size {
     edits = Merge { rich: @sound.routes, base: base.routes, found: found.routes }
-    edits.ambiguity(result.ambiguities[at].slot) == result.ambiguities[at]
+    listed = result.ambiguities[at]
+    edits.displaced(listed.slot) == listed
+      or (listed.slot < patch.slot_count and edits.ambiguity(listed.slot) == listed)
   }
 
   // What was listed stays listed.
@@ -79,6 +87,10 @@ pub fn Preset.folded(self, base: Patch, found: Patch) -> Preset {
   for slot in 0..patch.slot_count {
     slots[slot] = merge.route(slot)
     if merge.ambiguity(slot) is some(listed) { ambiguities.push(listed) }
+  }
+
+  for slot in 0..sound.slot_count {
+    if merge.displaced(slot) is some(listed) { ambiguities.push(listed) }
   }
 
   Preset { sound: Sound { knobs, routes: slots }, ambiguities }

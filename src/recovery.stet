@@ -91,10 +91,13 @@ pub fn Files.recover(self) -> Recovery? {
 
   // If the old firmware was left with no companion, it started from a blank patch.
   base = if is_interrupted { record.replaced else Patch {} } else { current }
-  is_edited = found != base and found != current
+  folded = record.preset.folded(base, found)
+
+  // An edit can end at just what the newer sound reduces to, and still leave a route to be listed.
+  is_edited = found != base and (found != current or folded != record.preset)
   Recovery {
     verdict: judge(is_interrupted, is_edited, record.replaced is not none),
-    preset: record.preset.folded(base, found),
+    preset: folded,
   }
 }
 

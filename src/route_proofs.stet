@@ -124,8 +124,14 @@ pub proof fn hidden_settings_stay_with_their_route(merge: Merge, to: Slot) {
 
 // A route that the old firmware changed or removed never plays on unlisted, whichever slot a newer
 // save has put it in. If it's the only one with its ends, that slot is listed or is as it was left.
-pub proof fn edit_reaches_its_route(saved: Preset, base: Patch, found: Patch, from: Slot, at: Int) {
-  require found.routes[from] != base.routes[from] and 0 <= at < sound.slot_count
+pub proof fn edit_reaches_its_route(
+  saved: Preset,
+  base: Patch,
+  found: Patch,
+  from: Slot,
+  at: sound.Slot,
+) {
+  require found.routes[from] != base.routes[from]
   require every slot in 0..sound.slot_count {
     have_both_ends(base.routes[from], coarse_route(saved.sound.routes[slot])) == (slot == at)
   }
@@ -227,6 +233,21 @@ pub proof fn edits_are_listed_for_these_reasons(merge: Merge, slot: Slot) {
   }
 
   only_rewiring_is_called_so(merge, slot)
+}
+
+// A slot that wasn't edited is listed just if the old firmware didn't see its route, and edited one
+// with the same ends in a slot that a newer save had changed. The route stays as it was saved.
+pub proof fn other_slots_are_listed_for_this_reason(merge: Merge, slot: sound.Slot) {
+  spec is_out_of_sight =
+    slot >= slot_count or (merge.found[slot] == merge.base[slot] and not was_seen(merge, slot))
+  spec was_edited = any from in 0..slot_count {
+    have_both_ends(taken(merge, from), coarse_route(merge.rich[slot])) and not was_seen(merge, from)
+  }
+
+  claim (merge.displaced(slot) is not none) == (is_out_of_sight and was_edited)
+  claim if merge.displaced(slot) is some(listed) {
+    listed.slot == slot and listed.chosen() == merge.rich[slot] and listed.set_aside() is none
+  }
 }
 
 proof fn rewiring_is_listed(merge: Merge, slot: Slot, other: Slot) {

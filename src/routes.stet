@@ -8,17 +8,18 @@ pub table Reason | explanation: Str {
   twins          | "several routes had the same source and target, and it could be any of them"
   rewired        | "one route is gone and another is new, so it may be the same one rewired"
   doubled        | "it has the source and target of a route that the old firmware couldn't see"
+  displaced      | "a newer save may have moved it here from a slot that was then edited"
 }
 
 // `rich` is what the slot held, and `edited` is our best reading of the edit.
-pub data Ambiguity { slot: Slot, reason: Reason, rich: Route?, edited: Route? }
+pub data Ambiguity { slot: sound.Slot, reason: Reason, rich: Route?, edited: Route? }
 
 pub fn Ambiguity.chosen(self) -> Route? {
-  if @reason is :conflict { @rich } else { @edited }
+  if @reason is :conflict | :displaced { @rich } else { @edited }
 }
 
 pub fn Ambiguity.set_aside(self) -> Route? {
-  if @reason is :conflict { @edited } else { @rich }
+  if @reason is :conflict | :displaced { @edited } else { @rich }
 }
 
 pub data Merge {
@@ -53,6 +54,20 @@ pub fn Merge.ambiguity(self, slot: Slot) -> Ambiguity? {
 
   if not @has_edit(slot) { return none }
   Ambiguity { slot, reason: try @reason(slot), rich: @rich[slot], edited: @edited(slot) }
+}
+
+// An edit to a stale slot was meant for the route that the old firmware saw there. This lists a
+// slot that an interrupted save may have moved that route to, where the edit would otherwise miss
+// it.
+pub fn Merge.displaced(self, slot: sound.Slot) -> Ambiguity? {
+  if slot < slot_count and (@is_touched(slot) or not @is_stale(slot)) { return none }
+
+  was_edited_elsewhere = any from in 0..slot_count {
+    @is_clash(from) and same_ends(@base[from], coarse_route(@rich[slot]))
+  }
+
+  if not was_edited_elsewhere { return none }
+  Ambiguity { slot, reason: :displaced, rich: @rich[slot], edited: none }
 }
 
 fn Merge.reason(self, slot: Slot) -> Reason? {

@@ -8,6 +8,7 @@ pub const slot_count = 16
 pub const max_value = 16_383
 pub const max_depth = 8191
 
+pub type Slot = Int where 0 <= it < slot_count
 pub type Value = Int where 0 <= it <= max_value
 pub type Depth = Int where -max_depth <= it <= max_depth
 pub type Curve = linear | exponential | logarithmic | stepped
