@@ -501,6 +501,14 @@ test "wherever a dismiss stops, every route is still listed or none is" with sce
   })
 }
 
+test "a dismiss that meets a failing disk has printed any route that it cleared" with scenarios {
+  with_pad(() => {
+    list_two_routes()
+    ended = stopping_after(each(0..=9), "dismiss pad")
+    if listing("pad").is_empty() { expect ended.stdout.count("is ambiguous") == 2 }
+  })
+}
+
 test "wherever another command stops, each route stays listed, just once" with scenarios {
   with_pad(() => {
     list_two_routes()

@@ -22,3 +22,11 @@ ln -sf gone 'bank/warm pad.pat'
 "$PROGRAM" bank startup
 test "$(readlink 'bank/warm pad.damaged-1')" = gone
 "$PROGRAM" bank old load 'warm pad' | grep -x 'cutoff 70'
+
+# A dismiss that can't print the list keeps it.
+"$PROGRAM" bank change 'warm pad' 'route 1 lfo pitch 301 via=wheel'
+"$PROGRAM" bank old change 'warm pad' 'route 1 lfo shape 2'
+code=0
+"$PROGRAM" bank dismiss 'warm pad' >/dev/full || code=$?
+test "$code" = 1
+"$PROGRAM" bank load 'warm pad' | grep 'set aside: route 1 lfo pitch 301 via=wheel'
