@@ -37,6 +37,14 @@ pub fn dismiss(folder: Path, name: Name) -> Text {
     dismissed_name == name and saved.sound == files.recover()?.preset.sound
   }
 
+  // A route leaves the list only once both of its versions have been printed.
+  claim before bank.Bank.save(_, _, files, _) {
+    listed = files.recover()?.preset.ambiguities else []
+    any io.write_stdout(printed) returned _ {
+      printed == notation.write_ambiguities(listed, "dismissed: ").bytes
+    }
+  }
+
   var dismissed = ""
   update(folder, name, (edit changed) => {
     dismissed = notation.write_ambiguities(changed.ambiguities, "dismissed: ")
