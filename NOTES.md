@@ -41,8 +41,9 @@
 - A route that an interrupted save may have moved out of a slot that was then edited stays as it was
   saved, and is listed in its new slot, even a hidden one. The rich file doesn't say what the hidden
   slots held before, so one that had a route with the same ends all along is listed too.
-- `dismiss` clears the whole list, even routes that no startup has shown yet. It prints them once
-  it has finished, so one that's stopped may have cleared them without printing them.
+- `dismiss` clears the whole list, even routes that no startup has shown yet. It prints them
+  first, with the bank locked, and clears nothing if it can't. One that fails later may have printed
+  routes that are still listed.
 - `save` replaces the whole sound, even edits that no startup has folded in yet. Controls that it
   leaves out are 0. It refuses input with no settings, which is what a failed pipe gives.
 - A control's line keeps the hidden settings that it leaves out. A route's line replaces the route.

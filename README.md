@@ -24,7 +24,7 @@ Build it on Linux with `stet build`, and put tmp/main on your PATH as `presets`.
 | `save NAME` | Saves the sound on standard input |
 | `load NAME` | Prints the sound as `startup` would leave it, and changes no file |
 | `change NAME LINE…` | Changes controls or routes. To get a route back, pass its "set aside" line |
-| `dismiss NAME` | Stops listing the preset's ambiguous routes |
+| `dismiss NAME` | Prints the preset's ambiguous routes, and stops listing them |
 | `old load NAME`, `old change NAME LINE…` | Stands in for the old firmware, for trying a downgrade |
 
 It exits with 1 if a preset can't be read or saved, and with 2 for a mistake in what you typed.
@@ -112,7 +112,8 @@ Proved of the commands:
   save takes its steps in order, stops at the first that fails, and succeeds only after the last.
   `old change` and the removal of hidden temporary files are outside this.
 - Every save keeps the whole list of ambiguous routes, except in a `dismiss` of that preset, which
-  keeps the sound. Startup saves just the preset that it recovered, and `load` changes no file.
+  keeps the sound, and has printed the list by then. Startup saves just the preset that it
+  recovered, and `load` changes no file.
 
 Only tested:
 - That the real file calls do what the model says, which includes finding a free name for a damaged

@@ -1,5 +1,4 @@
-// What the new firmware does with one preset. A command returns its output, so that the bank isn't
-// locked while that waits for a reader.
+// What the new firmware does with one preset.
 import io
 import ./bank { Name }
 import ./notation
@@ -16,7 +15,8 @@ pub fn save(folder: Path, name: Name, text: Str) {
   presets.save(name, files, Preset { sound, ambiguities })
 }
 
-// This writes nothing, so it works on a disk that's full.
+// This writes nothing, so it works on a disk that's full. It returns its output, so that the bank
+// isn't locked while that waits for a reader.
 pub fn load(folder: Path, name: Name) -> Text {
   claim never uses files except [files.read, io.lock, io.sync]
 
@@ -31,8 +31,8 @@ pub fn change(folder: Path, name: Name, lines: [Text]) {
   })
 }
 
-// Returns what was dismissed, since an edit may have added to the list after it was last shown.
-pub fn dismiss(folder: Path, name: Name) -> Text {
+// Prints the list first, since an edit may have added to it after it was last shown.
+pub fn dismiss(folder: Path, name: Name) {
   claim before bank.Bank.save(_, dismissed_name, files, saved) {
     dismissed_name == name and saved.sound == files.recover()?.preset.sound
   }
@@ -41,17 +41,14 @@ pub fn dismiss(folder: Path, name: Name) -> Text {
   claim before bank.Bank.save(_, _, files, _) {
     listed = files.recover()?.preset.ambiguities else []
     any io.write_stdout(printed) returned _ {
-      printed == notation.write_ambiguities(listed, "dismissed: ").bytes
+      printed == notation.write_ambiguities(listed, "dismissing: ").bytes
     }
   }
 
-  var dismissed = ""
   update(folder, name, (edit changed) => {
-    dismissed = notation.write_ambiguities(changed.ambiguities, "dismissed: ")
+    io.write_stdout(notation.write_ambiguities(changed.ambiguities, "dismissing: "))
     changed.ambiguities.clear()
   })
-
-  dismissed
 }
 
 fn update<E>(folder: Path, name: Name, apply: fn(edit Preset) fails E) {

@@ -58,7 +58,7 @@ fn run(folder: Path, command: Command) -> u8 {
     :save(name) => commands.save(folder, name, io.read_stdin().utf8_lossy())
     :load(name) => io.write_stdout(commands.load(folder, name))
     :change(name, lines) => commands.change(folder, name, lines)
-    :dismiss(name) => io.write_stdout(commands.dismiss(folder, name))
+    :dismiss(name) => commands.dismiss(folder, name)
     :old(:load(name)) => io.write_stdout(old_firmware.load(folder, name))
     :old(:change(name, lines)) => old_firmware.change(folder, name, lines)
   }

@@ -193,7 +193,7 @@ test "an ambiguous route is listed until it's dismissed" with scenarios {
     expect output("startup") == "pad: in step\n{rewired_listing("  ")}"
     expect output("load pad") == "{pad}\n{rewired_listing("# ")}"
 
-    expect output("dismiss pad") == rewired_listing("dismissed: ")
+    expect output("dismiss pad") == rewired_listing("dismissing: ")
     expect output("load pad") == pad
   })
 }
@@ -492,7 +492,7 @@ test "wherever a dismiss stops, every route is still listed or none is" with sce
     loaded = output("load pad")
     expect loaded == two_routes or loaded == "{two_routes}\n{two_listings("# ")}"
     if ended.exit_code == 0 {
-      expect (loaded, ended.stdout) == (two_routes, "{two_listings("dismissed: ")}\n")
+      expect (loaded, ended.stdout) == (two_routes, "{two_listings("dismissing: ")}\n")
     }
 
     _ = output("startup")
