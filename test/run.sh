@@ -30,3 +30,21 @@ code=0
 "$PROGRAM" bank dismiss 'warm pad' >/dev/full || code=$?
 test "$code" = 1
 "$PROGRAM" bank load 'warm pad' | grep 'set aside: route 1 lfo pitch 301 via=wheel'
+
+# A rich file that's a link to nowhere isn't missing, so a stale companion doesn't take its place.
+echo 'cutoff 9001' | "$PROGRAM" linked save pad
+cp linked/pad.pat stale
+"$PROGRAM" linked change pad 'cutoff 2001'
+mv linked/pad.pat linked/pad.pending-b
+mv stale linked/pad.pat
+mv linked/pad.preset away
+ln -s later linked/pad.preset
+for command in startup 'load pad'; do
+  code=0
+  "$PROGRAM" linked $command || code=$?
+  test "$code" = 1
+  test "$(ls -A linked | tr '\n' ,)" = 'pad.pat,pad.pending-b,pad.preset,'
+done
+
+mv away linked/later
+"$PROGRAM" linked load pad | grep -x 'cutoff 2001'
