@@ -78,6 +78,12 @@ pub fn read_companion(folder: Path, name: Name) -> Companion {
 }
 
 pub fn Bank.read(self, name: Name) -> Files {
+  // A file counts as missing only if nothing has its name. A read that fails doesn't show that.
+  claim if succeeds and result.record is none { io.exists(@rich_path(name)) returned false }
+  claim if succeeds and result.companion is :missing {
+    io.exists(companion_path(@folder, name)) returned false
+  }
+
   var files = Files { record: @read_record(name), companion: read_companion(@folder, name) }
   for side in Side.all {
     files.has_pending[Int(side)] = io.exists(@pending_path(name, side))
