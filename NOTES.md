@@ -50,8 +50,8 @@
 - A slew is 0 to 65535 ms.
 - A damaged companion is kept as NAME.damaged-N, and made again from the rich preset. With no rich
   preset, startup reports it and leaves it.
-- A rich file that can't be read is reported, and none of that preset's files change. Move it away,
-  and the companion is imported.
+- A rich file that can't be read, such as a link to nowhere, is reported, and none of that preset's
+  files change. Move it away, and the companion is imported.
 - Startup goes on past a preset that fails, and then exits with 1.
 - A name can't be empty, start with a dot or contain a slash. Startup ignores hidden files, except to
   remove temporary ones that a crash left.

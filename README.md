@@ -111,6 +111,7 @@ Proved of the commands:
 - They change a preset's files only by the model's steps, planned from what they've just read. A
   save takes its steps in order, stops at the first that fails, and succeeds only after the last.
   `old change` and the removal of hidden temporary files are outside this.
+- They take a rich file or a companion for missing only if nothing has its name.
 - Every save keeps the whole list of ambiguous routes, except in a `dismiss` of that preset, which
   keeps the sound, and has printed the list by then. Startup saves just the preset that it
   recovered, and `load` changes no file.

@@ -94,7 +94,12 @@ pub fn Bank.read(self, name: Name) -> Files {
 
 // A rich file that we can't read may be from a later firmware, so it never counts as missing.
 fn Bank.read_record(self, name: Name) -> Record? {
-  file = io.read(@rich_path(name)) catch io.Error { reason: :missing, .. } { return none }
+  path = @rich_path(name)
+  file = io.read(path) catch io.Error { reason: :missing, .. } {
+    if io.exists(path) { fail Trouble.unreadable_rich(name) }
+    return none
+  }
+
   recovery.decode(file) else fail Trouble.unreadable_rich(name)
 }
 
