@@ -48,3 +48,13 @@ done
 
 mv away linked/later
 "$PROGRAM" linked load pad | grep -x 'cutoff 2001'
+
+# Startup goes on past a file that's too large to be a preset. These are sparse.
+echo 'cutoff 9001' | "$PROGRAM" crowded save pad
+truncate -s 200G crowded/a.preset crowded/b.pat
+code=0
+"$PROGRAM" crowded startup >report 2>complaints || code=$?
+rm crowded/a.preset crowded/b.pat
+test "$code" = 1
+test "$(cat report)" = 'pad: in step'
+test "$(grep -c -e 'a.preset is damaged' -e 'b.pat is damaged' complaints)" = 2
