@@ -47,6 +47,9 @@ claim never uses files except [
 claim before bank.Bank.save(_, name, files, _) { last bank.Bank.read(_, name) returned files }
 claim before bank.Bank.discard(_, name, files, _) { last bank.Bank.read(_, name) returned files }
 
+// No file in a bank can use up the memory, and so keep startup from the other presets.
+claim before io.read(_, max_bytes) { max_bytes <= 16 * 1024 * 1024 }
+
 fn run(folder: Path, command: Command) -> u8 {
   // Every other command keeps the ambiguous routes, including those that it has just found.
   claim before bank.Bank.save(_, name, files, saved) {
