@@ -52,6 +52,7 @@
   preset, startup reports it and leaves it.
 - A rich file that can't be read, such as a link to nowhere, is reported, and none of that preset's
   files change. Move it away, and the companion is imported.
+- A rich file of more than 16 MiB can't be read. That has room for over 100,000 listed routes.
 - Startup goes on past a preset that fails, and then exits with 1.
 - A name can't be empty, start with a dot or contain a slash. Startup ignores hidden files, except to
   remove temporary ones that a crash left.

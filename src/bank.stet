@@ -95,7 +95,8 @@ pub fn Bank.read(self, name: Name) -> Files {
 // A rich file that we can't read may be from a later firmware, so it never counts as missing.
 fn Bank.read_record(self, name: Name) -> Record? {
   path = @rich_path(name)
-  file = io.read(path) catch io.Error { reason: :missing, .. } {
+  file = io.read(path, recovery.max_file_size) catch e {
+    if e.reason is not :missing | :too_large { fail e }
     if io.exists(path) { fail Trouble.unreadable_rich(name) }
     return none
   }

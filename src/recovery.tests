@@ -1,5 +1,6 @@
 import codec
 import ./notation
+import ./routes { Ambiguity }
 
 fn pitched(value: sound.Value) -> Preset {
   var rich = Sound {}
@@ -48,6 +49,20 @@ test "a rich file reads back, unless it's cut short" (record: Record) {
   file = record.encode()
   expect decode(file) == record
   expect decode(file[..file.size - 1]) is none
+}
+
+test "a rich file that lists 100,000 routes is small enough to be read" {
+  route = sound.Route {
+    source: :resonance,
+    target: :envelope,
+    depth: -8191,
+    curve: :logarithmic,
+    via: :resonance,
+  }
+
+  listed = Ambiguity { slot: 15, reason: :rewired, rich: route, edited: route }
+  long = Preset { ..pitched(9001), ambiguities: List.filled(100_000, listed) }
+  expect Record { preset: long, side: :a, replaced: Patch {} }.encode().size <= max_file_size
 }
 
 // A later firmware might save this, with a setting that this one has never heard of.
