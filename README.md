@@ -79,6 +79,8 @@ Proved, for every sound and every edit:
 - A control that it turned gets the new value, and keeps its hidden settings.
 - Each edit to a route is folded in or listed with both versions, and folding removes nothing from
   that list. A route never changes if the old firmware had a stale one in its slot.
+- A rich preset whose companion is missing or damaged is unchanged. A patch that has no rich preset
+  is imported as a sound that reduces to just that patch.
 - Both kinds of file read back as they were written.
 
 Proved of routes (src/route_proofs.stet):

@@ -69,6 +69,13 @@ pub data Recovery { verdict: Verdict, preset: Preset }
 pub fn Files.recover(self) -> Recovery? {
   claim (result is none) == (@record is none and @companion is not :whole(_))
 
+  // Startup saves this preset over both files, so one that's there by itself has to survive in it.
+  claim if @record is some(record) and @companion is not :whole(_) {
+    result?.preset == record.preset
+  }
+
+  claim if @record is none { result?.preset.sound.reduced() == @companion.loaded() }
+
   // What the rich file lists stays listed, whatever became of the companion.
   claim if @record?.preset.ambiguities is some(listed) {
     result is some(found) and found.preset.ambiguities.first_items(listed.size) == listed
