@@ -1,6 +1,15 @@
 # Notes
 
 ## Open questions about the spec
+- **Should the rich file be kept when an edit is folded in?** Here it isn't, so a fold can't be
+  undone. That matters where a companion is replaced and not edited: it's deleted, or torn by a crash
+  in the old firmware's own save, and the old firmware makes another before any save or startup has
+  taken effect. Or it saves another patch under that name. The files look just like an edit, so each
+  control that differs changes and the routes that are gone are dropped, unlisted. Only startup
+  prints what they were. Keeping the earlier rich file would take a third file for each preset.
+- **Should a route that may have moved, or may have been rewired into an exact copy of a removed one,
+  be listed?** Here it's taken for a move, so in the second case it gets the other's hidden settings.
+  Listing it would also list ordinary shifts and swaps of routes that share a source or a target.
 - **What are the real file formats?** The spec gives none, so this program defines an instrument and
   both formats (README.md). It assumes the least of the old firmware: no clock, no spare field for a
   mark of ours, saves that write in place, and routes that may change slots. It does assume that the
@@ -9,13 +18,12 @@
   last. For a route slot that the interrupted save changed too, the newer sound stays and the edit
   is listed as ambiguous, since it was made to a route that's no longer there.
 - **Should deleting a preset under the old firmware delete the rich one?** Here it doesn't, since
-  that can't be undone. The companion is made again.
+  that can't be undone. The companion is made again. So renaming one there leaves the rich preset
+  under its first name, and imports a coarse copy under the new one.
 - **What can be loaded when a preset's very first save stops?** Each firmware finds either the whole
   preset or, as before that save, none.
 - **What does the old firmware start from when it has no companion to load?** Here, a blank patch.
-  So if a stopped save left it none, only what it then sets to something else is an edit. But if a
-  companion is deleted or damaged, and the old firmware makes another before any save or startup has
-  taken effect, nothing shows that. Each difference from the lost companion then counts as an edit.
+  So if a stopped save left it none, only what it then sets to something else is an edit.
 
 ## Rules that must always hold
 1. A control or a route that I didn't touch under the old firmware keeps its full precision and its
@@ -56,4 +64,8 @@
 - Startup goes on past a preset that fails, and then exits with 1.
 - A name can't be empty, start with a dot or contain a slash. Startup ignores hidden files, except to
   remove temporary ones that a crash left.
+- A name has to leave room for ".pending-a", so on most disks it has at most 245 bytes. A companion
+  with a longer one is reported, and isn't imported.
+- A preset's file that's a link to another in the bank can be loaded, but not saved. One that leads
+  out of the bank can't be loaded either.
 - To delete a preset, remove both of its files.

@@ -90,8 +90,8 @@ Proved of routes (src/route_proofs.stet):
   changed slot has its ends, and no route with new ends has its slot or one of its ends.
 - Hidden settings only ever go to a route with the same ends. Unless that's listed, just one route
   could have supplied them, and that one isn't left behind as well.
-- A route that the old firmware changed or removed doesn't play on unlisted in a slot that an
-  interrupted save moved it to, if no other route has its ends.
+- If the old firmware edited a route that an interrupted save had moved, its new slot is listed, or
+  ends up as the old firmware left that slot. That's for a route whose ends no other has.
 - A slot is listed for the reasons above, as that file spells them out, and for no other.
 
 These go by what the companion shows. A route that's rewired into an exact copy of another, which
