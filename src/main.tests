@@ -661,3 +661,43 @@ test "through any history of stopped commands and old edits, nothing is lost" (h
     }
   })
 }
+
+const rich_pad = """
+  cutoff 9001 slew=40
+  resonance 3003
+  route 1 lfo pitch 301 via=wheel
+  route 9 pedal drive -77 curve=stepped
+  """
+
+test "the sound from before a torn companion was made again can be brought back" with scenarios {
+  with_pad(() => {
+    expect output("save pad", rich_pad) == ""
+    loaded = presets("load pad")
+    write_file("bank/pad.pat", "torn")
+    expect output("old change pad 'noise 10'") == ""
+    expect presets("startup") == CommandResult {
+      stdout: """
+        pad: edited under the old firmware
+          noise 0 -> noise 1290
+          cutoff 9001 slew=40 -> cutoff 0 slew=40
+          resonance 3003 -> resonance 0
+          route 1 lfo pitch 301 via=wheel -> route 1 none
+
+        """,
+    }
+
+    expect presets("earlier pad") == loaded
+    expect output("save pad", presets("earlier pad").stdout) == ""
+    expect presets("load pad") == loaded
+  })
+}
+
+test "the sound that another patch was saved over is kept, whichever command meets that first"
+    with scenarios {
+  with_pad(() => {
+    expect output("old change bass 'drive 10'") == ""
+    write_file("bank/pad.pat", read_file_bytes("bank/bass.pat") else panic("bass was made"))
+    _ = output(each("startup", "save pad", "change pad 'noise 5'", "dismiss pad"), lead)
+    expect output("earlier pad") == pad
+  })
+}
