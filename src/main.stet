@@ -47,6 +47,11 @@ claim never uses files except [
 claim before bank.Bank.save(_, name, files, _) { last bank.Bank.read(_, name) returned files }
 claim before bank.Bank.discard(_, name, files, _) { last bank.Bank.read(_, name) returned files }
 
+// Whichever command meets an edit, it saves the earlier sounds just as the fold left them.
+claim before bank.Bank.save(_, _, files, saved) {
+  saved.earlier == (files.recover()?.preset.earlier else [])
+}
+
 // No file in a bank can use up the memory, and so keep startup from the other presets.
 claim before io.read(_, max_bytes) { max_bytes <= 16 * 1024 * 1024 }
 

@@ -4,8 +4,14 @@ import ./patch { Patch }
 import ./routes { Ambiguity, Merge }
 import ./sound { Knob, Sound, coarse_route, coarse_value, fine_value }
 
-// The ambiguous routes are saved with the sound, so that a crash can't lose them.
-pub data Preset { sound: Sound, ambiguities: List<Ambiguity> = [] }
+pub const max_earlier = 8
+
+// The sounds that folds have replaced, newest first.
+pub type EarlierSounds = List<Sound> where it.size <= max_earlier
+
+// The ambiguous routes and the earlier sounds are saved with the sound, so that a crash can't lose
+// them.
+pub data Preset { sound: Sound, ambiguities: List<Ambiguity> = [], earlier: EarlierSounds = [] }
 
 // Folds in the edits that turned `base` into `found`. After a crash, `base` may be older than this
 // preset, so a difference from the preset itself doesn't show an edit.
@@ -93,7 +99,7 @@ pub fn Preset.folded(self, base: Patch, found: Patch) -> Preset {
     if merge.displaced(slot) is some(listed) { ambiguities.push(listed) }
   }
 
-  Preset { sound: Sound { knobs, routes: slots }, ambiguities }
+  Preset { ..self, sound: Sound { knobs, routes: slots }, ambiguities }
 }
 
 // A route that the old firmware left as it was, in whatever slot, is kept whole or listed whole.

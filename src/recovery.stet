@@ -81,6 +81,20 @@ pub fn Files.recover(self) -> Recovery? {
     result is some(found) and found.preset.ambiguities.first_items(listed.size) == listed
   }
 
+  // If the sound isn't the rich file's, that one is now the newest earlier sound, and the others
+  // each move back one place, as far as the eighth. Nothing else makes or removes one.
+  claim if @record?.preset is some(had) and result?.preset is some(now) {
+    if now.sound == had.sound {
+      now.earlier == had.earlier
+    } else {
+      now.earlier.size == min(had.earlier.size + 1, 8)
+        and now.earlier[0] == had.sound
+        and every at in 1..now.earlier.size { now.earlier[at] == had.earlier[at - 1] }
+    }
+  }
+
+  claim if @record is none and result is some(imported) { imported.preset.earlier.is_empty() }
+
   record = @record else return Recovery {
     verdict: :imported,
     preset: Preset { sound: Sound.from_patch(try @companion.loaded()) },
