@@ -1,29 +1,7 @@
 # Notes
 
 ## Open questions about the spec
-- **Should the rich file be kept when an edit is folded in?** Here it isn't, so a fold can't be
-  undone. That matters where a companion is replaced and not edited: it's deleted, or torn by a crash
-  in the old firmware's own save, and the old firmware makes another before any save or startup has
-  taken effect. Or it saves another patch under that name. The files look just like an edit, so each
-  control that differs changes and the routes that are gone are dropped, unlisted. Only startup
-  prints what they were. Keeping the earlier rich file would take a third file for each preset.
-- **Should a route that may have moved, or may have been rewired into an exact copy of a removed one,
-  be listed?** Here it's taken for a move, so in the second case it gets the other's hidden settings.
-  Listing it would also list ordinary shifts and swaps of routes that share a source or a target.
-- **What are the real file formats?** The spec gives none, so this program defines an instrument and
-  both formats (README.md). It assumes the least of the old firmware: no clock, no spare field for a
-  mark of ours, saves that write in place, and routes that may change slots. It does assume that the
-  old firmware leaves other files alone, and that the two firmwares never run at once.
-- **Who wins when a stale companion is then edited?** For a control, the edit wins, since it came
-  last. For a route slot that the interrupted save changed too, the newer sound stays and the edit
-  is listed as ambiguous, since it was made to a route that's no longer there.
-- **Should deleting a preset under the old firmware delete the rich one?** Here it doesn't, since
-  that can't be undone. The companion is made again. So renaming one there leaves the rich preset
-  under its first name, and imports a coarse copy under the new one.
-- **What can be loaded when a preset's very first save stops?** Each firmware finds either the whole
-  preset or, as before that save, none.
-- **What does the old firmware start from when it has no companion to load?** Here, a blank patch.
-  So if a stopped save left it none, only what it then sets to something else is an edit.
+None.
 
 ## Rules that must always hold
 1. A control or a route that I didn't touch under the old firmware keeps its full precision and its
@@ -34,8 +12,28 @@
    as an ambiguous route.
 5. An ambiguous route stays listed, with both of its versions, until I dismiss it.
 6. A file that the saver can't understand is never destroyed.
+7. A fold never changes my sound without keeping the one that I had, exactly, until eight later
+   folds have changed it too.
+8. What `earlier` prints is the same before and after any `startup`, `save`, `change` or `dismiss`,
+   wherever that stops. No earlier sound is lost or kept twice.
 
 ## Other rules that a user would notice
+- The two formats (README.md) are what we assume of the instrument. So is an old firmware that has
+  no clock and no spare field for a mark of ours, saves in place, may move routes between slots,
+  leaves other files alone, and never runs at the same time as the new one.
+- We also assume that it starts from a blank patch when it has no companion to load. So if a stopped
+  save left it none, only what it then sets to something else is an edit.
+- A first save that stops may leave either firmware with no preset.
+- When a stale companion is edited, the edit wins for a control. For a route slot that the
+  interrupted save changed too, the newer sound stays and the edit is listed as ambiguous.
+- A route that's rewired into an exact copy of a removed one is taken for a move, so it gets that
+  one's hidden settings, and isn't listed.
+- Deleting a companion never deletes the rich preset, and the companion is made again. Renaming one
+  leaves the rich preset under its first name, and imports a coarse copy under the new one.
+- Only a fold that changes the sound makes an earlier sound, whichever command is first to meet the
+  edits. An import, a finished interrupted save, a companion that the saver makes again and a fold
+  that only lists a route make none.
+- All the edits that are waiting are one fold. Two folds that replace equal sounds each keep theirs.
 - A value is reduced by dividing by 128, toward zero. An edited value is multiplied by 129, and an
   edited depth by 130, so that both span the rich range.
 - Something that the old firmware changes and then puts back, with no startup or save in between,
@@ -52,14 +50,17 @@
 - `dismiss` clears the whole list, even routes that no startup has shown yet. It prints them
   first, with the bank locked, and clears nothing if it can't. One that fails later may have printed
   routes that are still listed.
-- `save` replaces the whole sound, even edits that no startup has folded in yet. Controls that it
-  leaves out are 0. It refuses input with no settings, which is what a failed pipe gives.
+- `save` replaces the whole sound, even edits that no startup has folded in yet. The sound from
+  before those edits is then the newest earlier one, and the edited sound isn't kept. Controls that
+  it leaves out are 0. It refuses input with no settings, which is what a failed pipe gives.
 - A control's line keeps the hidden settings that it leaves out. A route's line replaces the route.
 - A slew is 0 to 65535 ms.
 - A damaged companion is kept as NAME.damaged-N, and made again from the rich preset. With no rich
   preset, startup reports it and leaves it.
 - A rich file that can't be read, such as a link to nowhere, is reported, and none of that preset's
-  files change. Move it away, and the companion is imported.
+  files change. Move it away, and the companion is imported, with no earlier sounds.
+- A rich file from before there were earlier sounds loads with none. A release from that time
+  refuses, and leaves alone, any rich file that this one has saved.
 - A rich file of more than 16 MiB can't be read. That has room for over 100,000 listed routes.
 - Startup goes on past a preset that fails, and then exits with 1.
 - A name can't be empty, start with a dot or contain a slash. Startup ignores hidden files, except to
@@ -68,4 +69,4 @@
   with a longer one is reported, and isn't imported.
 - A preset's file that's a link to another in the bank can be loaded, but not saved. One that leads
   out of the bank can't be loaded either.
-- To delete a preset, remove both of its files.
+- To delete a preset, remove both of its files. Its earlier sounds go with it.

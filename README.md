@@ -23,11 +23,26 @@ Build it on Linux with `stet build`, and put tmp/main on your PATH as `presets`.
 | `startup` | Finishes interrupted saves, folds in old edits, and imports presets made under the old firmware |
 | `save NAME` | Saves the sound on standard input |
 | `load NAME` | Prints the sound as `startup` would leave it, and changes no file |
+| `earlier NAME [N]` | Prints the Nth newest sound that a fold replaced, as `startup` would leave things, and changes no file. N is 1 to 8, or 1 if left out |
 | `change NAME LINE…` | Changes controls or routes. To get a route back, pass its "set aside" line |
 | `dismiss NAME` | Prints the preset's ambiguous routes, and stops listing them |
 | `old load NAME`, `old change NAME LINE…` | Stands in for the old firmware, for trying a downgrade |
 
-It exits with 1 if a preset can't be read or saved, and with 2 for a mistake in what you typed.
+It exits with 1 if a preset can't be read or saved, or has fewer than N earlier sounds, and with 2
+for a mistake in what you typed.
+
+## Getting a sound back
+
+**A companion that's replaced is taken for an edit.** If it's torn or deleted and the old firmware
+makes another, or you save another patch over it there, the files look just as if you had turned
+each control that differs and removed each route that's gone. All of that is folded in.
+
+So whenever a fold changes a preset's sound, the whole sound that it had is kept in the rich file.
+Each preset keeps its eight newest, and your own `save` or `change` neither adds nor removes one.
+
+    $ presets bank earlier pad                             # look at the newest
+    $ presets bank earlier pad 2                           # or the one before it
+    $ presets bank earlier pad | presets bank save pad     # bring the newest back
 
 ## Sounds
 

@@ -2,17 +2,21 @@
 import io
 import ./bank { Name }
 import ./notation
-import ./preset { Preset }
+import ./preset { Preset, max_earlier }
 
 pub data NoPreset { name: Name }
+pub data TooFewEarlier { name: Name, count: Size }
+
+// Picks one of a preset's earlier sounds, of which 1 is the newest.
+pub type Age = Int where 1 <= it <= max_earlier
 
 pub fn save(folder: Path, name: Name, text: Str) {
   sound = notation.read_sound(text)
   io.make_folders(folder)
   presets = bank.open_to_edit(folder)
   files = presets.read(name)
-  ambiguities = files.recover()?.preset.ambiguities else []
-  presets.save(name, files, Preset { sound, ambiguities })
+  replaced = files.recover()?.preset else Preset { sound }
+  presets.save(name, files, Preset { ..replaced, sound })
 }
 
 // This writes nothing, so it works on a disk that's full. It returns its output, so that the bank
@@ -23,6 +27,15 @@ pub fn load(folder: Path, name: Name) -> Text {
   found = bank.open_to_read(folder).read(name).recover() else fail NoPreset { name }
   notation.write_sound(found.preset.sound)
     + notation.write_ambiguities(found.preset.ambiguities, "# ")
+}
+
+// Like `load`, this writes nothing, and counts an edit that's still waiting to be folded in.
+pub fn earlier(folder: Path, name: Name, age: Age) -> Text {
+  claim never uses files except [files.read, io.lock, io.sync]
+
+  found = bank.open_to_read(folder).read(name).recover() else fail NoPreset { name }
+  sounds = found.preset.earlier
+  notation.write_sound(sounds.get(age - 1) else fail TooFewEarlier { name, count: sounds.size })
 }
 
 pub fn change(folder: Path, name: Name, lines: [Text]) {

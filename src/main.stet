@@ -3,7 +3,7 @@ import cli
 import io
 import system
 import ./bank { Name }
-import ./commands
+import ./commands { Age }
 import ./notation
 import ./old_firmware
 import ./startup
@@ -18,6 +18,7 @@ type Command =
   | startup                           // finish interrupted saves, and fold in old edits
   | save(name: Name)                  // save the sound on standard input
   | load(name: Name)                  // print a sound
+  | earlier(name: Name, n: Age?)      // print a sound that old edits replaced; 1 is the newest
   | change(name: Name, lines: Lines)  // change controls or routes, as in "cutoff 9001"
   | dismiss(name: Name)               // stop listing a preset's ambiguous routes
   | old(OldCommand)                   // act as the old firmware would
@@ -65,6 +66,7 @@ fn run(folder: Path, command: Command) -> u8 {
     :startup => return print_report(startup.run(folder))
     :save(name) => commands.save(folder, name, io.read_stdin().utf8_lossy())
     :load(name) => io.write_stdout(commands.load(folder, name))
+    :earlier(name, age) => io.write_stdout(commands.earlier(folder, name, age else 1))
     :change(name, lines) => commands.change(folder, name, lines)
     :dismiss(name) => commands.dismiss(folder, name)
     :old(:load(name)) => io.write_stdout(old_firmware.load(folder, name))
@@ -91,6 +93,8 @@ fn main() -> u8 {
     match e {
       notation.Mistake(mistake) => complain(2, mistake.message)
       commands.NoPreset(missing) => complain(1, "there's no whole preset named {missing.name}")
+      commands.TooFewEarlier(kept) =>
+        complain(1, "{kept.name} has {kept.count.with_noun("earlier sound", "earlier sounds")}")
       bank.Trouble(trouble) => complain(1, trouble.message())
       io.Error(failure) => complain(1, failure.unquoted())
     }

@@ -63,10 +63,11 @@ test "a rich file that can't be read is left alone, and so is its companion" wit
   with_pad(() => {
     companion = read_file_bytes("bank/pad.pat")
     write_file("bank/pad.preset", "PRE3")
-    expect presets(each("save pad", "load pad", "change pad 'noise 1'"), pad) == failure(
-      1,
-      "pad.preset is damaged or from a later firmware. Move it away to use the companion",
-    )
+    expect presets(each("save pad", "load pad", "earlier pad", "change pad 'noise 1'"), pad)
+      == failure(
+        1,
+        "pad.preset is damaged or from a later firmware. Move it away to use the companion",
+      )
     expect read_file("bank/pad.preset") == "PRE3"
     expect read_file_bytes("bank/pad.pat") == companion
   })
@@ -687,7 +688,18 @@ test "the sound from before a torn companion was made again can be brought back"
     }
 
     expect presets("earlier pad") == loaded
-    expect output("save pad", presets("earlier pad").stdout) == ""
+
+    // An edit counts while it's waiting, and still does once a save has replaced it.
+    folded = presets("load pad")
+    expect output("old change pad 'noise 20'") == ""
+    expect presets("earlier pad") == folded
+    expect output("earlier pad")
+      == "noise 1290\ncutoff 0 slew=40\nroute 9 pedal drive -77 curve=stepped"
+    expect output("save pad", "volume 5000\n") == ""
+    expect presets("earlier pad 2") == loaded
+    expect presets("earlier pad 3") == failure(1, "pad has 2 earlier sounds")
+
+    expect output("save pad", presets("earlier pad 2").stdout) == ""
     expect presets("load pad") == loaded
   })
 }
@@ -699,5 +711,18 @@ test "the sound that another patch was saved over is kept, whichever command mee
     write_file("bank/pad.pat", read_file_bytes("bank/bass.pat") else panic("bass was made"))
     _ = output(each("startup", "save pad", "change pad 'noise 5'", "dismiss pad"), lead)
     expect output("earlier pad") == pad
+  })
+}
+
+test "earlier prints nothing for a sound that isn't there, and says how many are" with scenarios {
+  with_pad(() => {
+    expect presets("earlier bass") == failure(1, "there's no whole preset named bass")
+    expect presets("earlier pad") == failure(1, "pad has 0 earlier sounds")
+    expect output("old change pad 'noise 10'") == ""
+    expect presets("earlier pad 8") == failure(1, "pad has 1 earlier sound")
+    for number in ["0", "9", "-1", "1.5", "x", "''"] {
+      ended = presets("earlier pad {number}")
+      expect (ended.exit_code, ended.stdout) == (2, "")
+    }
   })
 }

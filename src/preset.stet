@@ -99,7 +99,14 @@ pub fn Preset.folded(self, base: Patch, found: Patch) -> Preset {
     if merge.displaced(slot) is some(listed) { ambiguities.push(listed) }
   }
 
-  Preset { ..self, sound: Sound { knobs, routes: slots }, ambiguities }
+  changed = Sound { knobs, routes: slots }
+  var earlier: List<Sound> = @earlier
+  if changed != @sound {
+    earlier.truncate(max_earlier - 1)
+    earlier.insert(0, @sound)
+  }
+
+  Preset { sound: changed, ambiguities, earlier }
 }
 
 // A route that the old firmware left as it was, in whatever slot, is kept whole or listed whole.

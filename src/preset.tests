@@ -14,7 +14,8 @@ test "only the knob that was turned loses its precision" {
   saved = with_first_knobs([1001, 2002])
   var found = saved.sound.reduced()
   found.values[1] = 100
-  expect saved.folded(saved.sound.reduced(), found) == with_first_knobs([1001, 12_900])
+  expect saved.folded(saved.sound.reduced(), found)
+    == Preset { ..with_first_knobs([1001, 12_900]), earlier: [saved.sound] }
 }
 
 test "in a stale companion, only the knobs that were turned count" {
@@ -22,8 +23,9 @@ test "in a stale companion, only the knobs that were turned count" {
   var found = copy stale
   found.values[1] = 100
   found.values[2] = 70  // This is where the interrupted save put it too.
-  expect with_first_knobs([9001, 9001, 9001]).folded(stale, found)
-    == with_first_knobs([9001, 12_900, 9001])
+  saved = with_first_knobs([9001, 9001, 9001])
+  expect saved.folded(stale, found)
+    == Preset { ..with_first_knobs([9001, 12_900, 9001]), earlier: [saved.sound] }
 }
 
 test "an ambiguous route is listed whole, and stays listed through later edits" {

@@ -98,5 +98,6 @@ test "a rich file that the first release saved still loads" {
     route 16 pedal volume -7001 curve=logarithmic
     """)
   expect record.preset.ambiguities.map(listed => listed.set_aside()?.via) == [:wheel]
+  expect record.preset.earlier.is_empty()
   expect record.side == :b and record.replaced == record.preset.sound.reduced()
 }
