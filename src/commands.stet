@@ -33,6 +33,19 @@ pub fn load(folder: Path, name: Name) -> Text {
 pub fn earlier(folder: Path, name: Name, age: Age) -> Text {
   claim never uses files except [files.read, io.lock, io.sync]
 
+  // If the preset has that many earlier sounds, this gives just the one that was asked for.
+  claim every bank.Bank.read(_, _) returned files {
+    succeeds == (age <= (files.recover()?.preset.earlier.size else 0))
+  }
+
+  claim if succeeds {
+    any bank.Bank.read(_, read_name) returned files {
+      read_name == name
+        and files.recover() is some(now)
+        and result == notation.write_sound(now.preset.earlier[age - 1])
+    }
+  }
+
   found = bank.open_to_read(folder).read(name).recover() else fail NoPreset { name }
   sounds = found.preset.earlier
   notation.write_sound(sounds.get(age - 1) else fail TooFewEarlier { name, count: sounds.size })

@@ -87,6 +87,16 @@ pub proof fn damaged_companion_is_never_lost(before: Model, saved: Preset, done:
   }
 }
 
+// main.stet claims that every save meets this `require`.
+pub proof fn no_earlier_sound_is_lost_or_doubled(before: Model, saved: Preset, done: StepsDone) {
+  require saved.earlier == (before.files.recover()?.preset.earlier else [])
+
+  spec after = stopped_save(before, saved, done).disk.files
+  claim (after.recover()?.preset.earlier else []) == saved.earlier
+
+  both_firmwares_load_a_whole_preset(before, saved, done)
+}
+
 // Edits are measured from just the companion that the old firmware was left with, or from a blank
 // patch if it was left with none.
 pub proof fn edits_are_told_from_crashes(
