@@ -19,7 +19,11 @@ fn presets(arguments: Str, input: Str = "") -> CommandResult {
 fn output(arguments: Str, input: Str = "") -> Text {
   ended = presets(arguments, input)
   expect (ended.exit_code, ended.stderr) == (0, "")
-  ended.stdout.lines().filter(line => not line.ends_with(" 0")).join("\n")
+  without_zeros(ended.stdout)
+}
+
+fn without_zeros(text: Str) -> Text {
+  text.lines().filter(line => not line.ends_with(" 0")).join("\n")
 }
 
 fn failure(exit_code: Int, message: Str) -> CommandResult {
@@ -544,6 +548,7 @@ table Concurrent | arguments: Str {
   dismiss        | "bank dismiss pad"
   startup        | "bank startup"
   load           | "bank load pad"
+  earlier        | "bank earlier pad"
 }
 
 test "two commands at once act as if one ran after the other" (
@@ -553,7 +558,7 @@ test "two commands at once act as if one ran after the other" (
   with_pad(() => {
     expect output("old change pad 'cutoff 3' 'route 1 lfo shape 2'") == ""
     check_concurrent(first.arguments, second.arguments, reads: [
-      "bank load pad", "bank old load pad",
+      "bank load pad", "bank old load pad", "bank earlier pad", "bank earlier pad 2",
     ])
   })
 }
@@ -594,6 +599,8 @@ fn numbered_take(number: Small) -> Text {
 // What `load` prints, in parts.
 data Shown { noise: Text, untouched: List<Text>, routes: List<Text>, listed: List<Text> }
 
+fn Shown.sound(self) -> Shown { Shown { ..self, listed: [] } }
+
 fn shown_in(text: Str) -> Shown {
   var shown = Shown { noise: "", untouched: [], routes: [], listed: [] }
   for line in text.lines() {
@@ -629,6 +636,7 @@ test "through any history of stopped commands and old edits, nothing is lost" (h
 
     // What each firmware loaded just after the rich file was last replaced.
     var committed = copy before, given = shown_in(output("old load pad"))
+    var committed_earlier = List<Shown>(), earlier_before = List<Shown>()
     for action in history {
       rich_file = read_file_bytes("bank/pad.preset")
       ended = act(action)
@@ -657,8 +665,21 @@ test "through any history of stopped commands and old edits, nothing is lost" (h
         expect ended.stdout.ends_with(now.listed.map(line => "  {line[2..]}\n").join(""))
       }
 
-      if is_committed { (committed, given) = (now, shown_in(output("old load pad"))) }
-      before = now
+      earlier = earlier_sounds().map(text => shown_in(text))
+      if action is not :turn(_) | :rewire(_, _) {
+        expect earlier == earlier_before
+      } else if now.sound() == committed.sound() {
+        expect earlier == committed_earlier
+      } else {
+        expect earlier == [committed.sound()] + committed_earlier.first_items(7)
+      }
+
+      if is_committed {
+        (committed, given) = (now, shown_in(output("old load pad")))
+        committed_earlier = earlier
+      }
+
+      (before, earlier_before) = (now, earlier)
     }
   })
 }
@@ -724,5 +745,104 @@ test "earlier prints nothing for a sound that isn't there, and says how many are
       ended = presets("earlier pad {number}")
       expect (ended.exit_code, ended.stdout) == (2, "")
     }
+  })
+}
+
+// Returns all that `earlier` prints for `pad`, newest first.
+fn earlier_sounds() -> List<Text> {
+  var sounds = List<Text>()
+  for age in 1..=8 {
+    ended = presets("earlier pad {age}")
+    if ended.exit_code != 0 {
+      expect ended.stderr.starts_with("presets: pad has {sounds.size} earlier sound")
+      break
+    }
+
+    sounds.push(without_zeros(ended.stdout))
+  }
+
+  sounds
+}
+
+// Returns `pad` as the old firmware's turning its noise leaves it.
+fn noisy_pad(value: Int) -> Text { "noise {value * 129}\n{pad}" }
+
+// Folds in that many edits, one at a time, and leaves one more waiting.
+fn turn_noise_through(folds: Int) {
+  for value in 1..=folds + 1 {
+    expect output("old change pad 'noise {value}'") == ""
+    if value <= folds { _ = output("startup") }
+  }
+}
+
+test "the eight newest sounds are kept, and a ninth pushes out the oldest" with scenarios {
+  with_pad(() => {
+    turn_noise_through(7)
+    expect earlier_sounds() == [7, 6, 5, 4, 3, 2, 1].map(noisy_pad) + [pad]
+    _ = output("startup")
+    expect output("old change pad 'noise 99'") == ""
+    expect earlier_sounds() == [8, 7, 6, 5, 4, 3, 2, 1].map(noisy_pad)
+  })
+}
+
+test "wherever a command that meets an edit stops, the earlier sounds are the same" with scenarios {
+  with_pad(() => {
+    turn_noise_through(8)
+    before = earlier_sounds()
+    command = each("startup", "save pad", "change pad 'noise 5'", "dismiss pad")
+    _ = simulate(() => presets(command, lead))
+
+    expect earlier_sounds() == before
+    _ = output("startup")
+    power_loss()
+    expect earlier_sounds() == before
+  })
+}
+
+test "only a fold that changes the sound makes an earlier one" with scenarios {
+  with_pad(() => {
+    match each("interrupted", "listed", "lost", "torn", "put back", "saved") {
+      "interrupted" => interrupt_save_of(lead)
+      "listed" => {
+        interrupt_save_of(lead)
+        expect output("old change pad 'route 1 lfo pitch 9'") == ""
+        expect listing("pad").size == 3
+      }
+      "lost" => remove_file("bank/pad.pat")
+      "torn" => write_file("bank/pad.pat", "torn")
+      "put back" => for value in [1, 0] { expect output("old change pad 'noise {value}'") == "" }
+      else => expect (output("save pad", lead), output("change pad 'noise 5'")) == ("", "")
+    }
+
+    expect earlier_sounds().is_empty()
+    expect presets("startup").exit_code == 0
+    expect earlier_sounds().is_empty()
+  })
+}
+
+test "an edit to a stale companion keeps the newer sound, without its list" with scenarios {
+  with_pad(() => {
+    interrupt_save_of(lead)
+    expect output("old change pad 'noise 10' 'route 1 lfo pitch 9'") == ""
+    _ = output("startup")
+    expect output("old change pad 'noise 20'") == ""
+    expect listing("pad").size == 3
+    expect earlier_sounds() == ["noise 1290\n{lead}", lead]
+  })
+}
+
+test "the earlier sounds outlast a lost companion, but not the preset" with scenarios {
+  with_pad(() => {
+    turn_noise_through(1)
+    _ = output("startup")
+    remove_file("bank/pad.pat")
+    _ = output("startup")
+    expect earlier_sounds() == [noisy_pad(1), pad]
+
+    for file in ["pad.pat", "pad.preset"] { remove_file("bank/{file}") }
+    expect presets("earlier pad") == failure(1, "there's no whole preset named pad")
+    expect output(each("save pad", "old change pad 'noise 10'"), lead) == ""
+    _ = output("startup")
+    expect earlier_sounds().is_empty()
   })
 }

@@ -59,6 +59,24 @@ for call in CALLS:
 
 assert seen == {BEFORE, STALE, AFTER}, seen
 
+# Each command is the first to meet an edit, and keeps the sound from before it just once.
+for command in [["startup"], ["save", "pad"], ["change", "pad", "drive 1"], ["dismiss", "pad"]]:
+    for call in CALLS:
+        for count in itertools.count(1):
+            presets("bank", "save", "pad", sound="cutoff 9001 slew=4")
+            replaced = presets("bank", "load", "pad")
+            presets("bank", "old", "change", "pad", "cutoff 3")
+            was_killed = is_killed(call, count, "bank", *command, sound="noise 5")
+            assert presets("bank", "earlier", "pad") == replaced, (command, call, count)
+
+            presets("bank", "startup")
+            assert presets("bank", "earlier", "pad") == replaced, (command, call, count)
+            second = subprocess.run([PROGRAM, "bank", "earlier", "pad", "2"], capture_output=True)
+            assert second.stderr == b"presets: pad has 1 earlier sound\n", (command, call, count)
+            shutil.rmtree("bank")
+            if not was_killed:
+                break
+
 # A first save meets a damaged companion, and then the old firmware makes a patch of that name.
 SOUND, ROUTE = "cutoff 9001 slew=40", "route 1 lfo pitch 301 via=wheel"
 bank = pathlib.Path("bank")

@@ -31,6 +31,14 @@ code=0
 test "$code" = 1
 "$PROGRAM" bank load 'warm pad' | grep 'set aside: route 1 lfo pitch 301 via=wheel'
 
+# A sound comes back through a pipe, whose two ends both lock the bank.
+echo 'cutoff 9001 slew=40' | "$PROGRAM" piped save pad
+"$PROGRAM" piped load pad >before
+echo torn >piped/pad.pat
+"$PROGRAM" piped old change pad 'noise 10'
+"$PROGRAM" piped earlier pad | timeout 20 "$PROGRAM" piped save pad
+"$PROGRAM" piped load pad | cmp - before
+
 # A rich file that's a link to nowhere isn't missing, so a stale companion doesn't take its place.
 echo 'cutoff 9001' | "$PROGRAM" linked save pad
 cp linked/pad.pat stale
