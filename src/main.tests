@@ -3,6 +3,8 @@ import server/scenarios {
   CommandResult, check_all_or_nothing, check_concurrent, power_loss, read_file, read_file_bytes,
   remove_file, run_command, set_disk_fault, write_file,
 }
+import ./recovery
+import ./routes { Ambiguity }
 
 const pad = """
   cutoff 9001 curve=exponential slew=40
@@ -844,5 +846,33 @@ test "the earlier sounds outlast a lost companion, but not the preset" with scen
     expect output(each("save pad", "old change pad 'noise 10'"), lead) == ""
     _ = output("startup")
     expect earlier_sounds().is_empty()
+  })
+}
+
+// Lists as many routes for `pad` as its rich file has room for.
+fn fill_rich_file() {
+  file = read_file_bytes("bank/pad.preset") else panic("pad was saved")
+  var record = recovery.decode(file) else panic("it's whole")
+  route = record.preset.sound.routes[0]
+  listed = Ambiguity { slot: 0, reason: :rewired, rich: route, edited: route }
+  record.preset.ambiguities = List.filled(1000, listed)
+  size = record.encode().size
+  record.preset.ambiguities.push(listed)
+  size_of_one = record.encode().size - size
+  record.preset.ambiguities = List.filled(999 + (16 * 1024 * 1024 - size) / size_of_one, listed)
+  write_file("bank/pad.preset", record.encode())
+}
+
+test "a fold that a full rich file has no room for leaves the preset readable" with scenarios {
+  with_pad(() => {
+    fill_rich_file()
+    expect output("old change pad 'noise 10'") == ""
+    expect output("earlier pad") == pad
+    ended = presets("change pad 'drive 5'")
+    expect output("earlier pad") == pad
+    expect ended == failure(1, "bank/pad.preset: too large")
+
+    expect presets("dismiss pad").exit_code == 0
+    expect (output("load pad"), output("earlier pad")) == (noisy_pad(10), pad)
   })
 }
