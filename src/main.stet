@@ -6,6 +6,7 @@ import ./bank { Name }
 import ./commands { Age }
 import ./notation
 import ./old_firmware
+import ./recovery
 import ./startup
 
 // Keeps a synthesizer's presets in both its old and its new firmware's format.
@@ -55,6 +56,9 @@ claim before bank.Bank.save(_, _, files, saved) {
 
 // No file in a bank can use up the memory, and so keep startup from the other presets.
 claim before io.read(_, max_bytes) { max_bytes <= 16 * 1024 * 1024 }
+
+// Nothing is saved that's too large to be read again.
+claim before io.save(_, file, _) { file.size <= recovery.max_file_size }
 
 fn run(folder: Path, command: Command) -> u8 {
   // Every other command keeps the ambiguous routes, including those that it has just found.
