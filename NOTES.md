@@ -61,7 +61,9 @@ None.
   files change. Move it away, and the companion is imported, with no earlier sounds.
 - A rich file from before there were earlier sounds loads with none. A release from that time
   refuses, and leaves alone, any rich file that this one has saved.
-- A rich file of more than 16 MiB can't be read. That has room for over 100,000 listed routes.
+- A rich file of more than 16 MiB can't be read. That has room for eight earlier sounds and over
+  100,000 listed routes. A command that would save a larger one fails, and leaves the preset as it
+  was. `dismiss` makes room.
 - Startup goes on past a preset that fails, and then exits with 1.
 - A name can't be empty, start with a dot or contain a slash. Startup ignores hidden files, except to
   remove temporary ones that a crash left.

@@ -146,9 +146,15 @@ fn Bank.perform(self, name: Name, step: Step) {
     :clear(side) => @remove_pending(name, side)
     :stage(side, companion) =>
       io.stage(companion_path(@folder, name), companion.encode(), at: @pending_path(name, side))
-    :commit(record) => io.save(@rich_path(name), record.encode())
+    :commit(record) => @write_record(name, record)
     :publish(side) => io.rename(@pending_path(name, side), companion_path(@folder, name))
   }
+}
+
+fn Bank.write_record(self, name: Name, record: Record) {
+  (path, file) = (@rich_path(name), record.encode())
+  if file.size > recovery.max_file_size { fail io.error(path, :too_large) }
+  io.save(path, file)
 }
 
 fn Bank.remove_pending(self, name: Name, side: Side) {

@@ -870,7 +870,7 @@ test "a fold that a full rich file has no room for leaves the preset readable" w
     expect output("earlier pad") == pad
     ended = presets("change pad 'drive 5'")
     expect output("earlier pad") == pad
-    expect ended == failure(1, "bank/pad.preset: too large")
+    expect ended == failure(1, "bank/pad.preset: it's too large")
 
     expect presets("dismiss pad").exit_code == 0
     expect (output("load pad"), output("earlier pad")) == (noisy_pad(10), pad)

@@ -27,7 +27,7 @@ pub data Record {
 
 pub Record is Bytes { is_saved = true }
 
-// Only the list of ambiguous routes can grow, and this has room for more than 100,000 of them.
+// Only the list of ambiguous routes has no limit of its own, and this has room for over 100,000.
 pub const max_file_size = 16 * 1024 * 1024
 
 pub fn Record.encode(self) -> List<u8> {

@@ -61,7 +61,14 @@ test "a rich file that lists 100,000 routes is small enough to be read" {
   }
 
   listed = Ambiguity { slot: 15, reason: :rewired, rich: route, edited: route }
-  long = Preset { ..pitched(9001), ambiguities: List.filled(100_000, listed) }
+  knob = sound.Knob { value: 16_383, curve: :logarithmic, slew_ms: 65_535 }
+  full = Sound { knobs: [knob; 16], routes: [route; 16] }
+  long = Preset {
+    sound: full,
+    ambiguities: List.filled(100_000, listed),
+    earlier: List.filled(8, full),
+  }
+
   expect Record { preset: long, side: :a, replaced: Patch {} }.encode().size <= max_file_size
 }
 
