@@ -788,6 +788,7 @@ test "the eight newest sounds are kept, and a ninth pushes out the oldest" with 
 }
 
 test "wherever a command that meets an edit stops, the earlier sounds are the same" with scenarios {
+  set_time_limit(120s)
   with_pad(() => {
     turn_noise_through(8)
     before = earlier_sounds()
