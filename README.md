@@ -96,6 +96,9 @@ Proved, for every sound and every edit:
   that list. A route never changes if the old firmware had a stale one in its slot.
 - A rich preset whose companion is missing or damaged is unchanged. A patch that has no rich preset
   is imported as a sound that reduces to just that patch.
+- If a fold changes the sound, the one that it had becomes the newest earlier sound, in every bit,
+  and the others move back one place, as far as the eighth. If the sound is unchanged, so are the
+  earlier ones. An import has none.
 - Both kinds of file read back as they were written.
 
 Proved of routes (src/route_proofs.stet):
@@ -120,6 +123,8 @@ files, including those that an earlier crash left (src/crash_proofs.stet):
 - Later edits are measured from the companion that the old firmware was left with, or from a blank
   patch if it was left with none. That holds only if nothing deletes or damages the companion in
   between (NOTES.md).
+- Wherever a save stops, the earlier sounds are just those from before it, counting the one for an
+  edit that was waiting.
 - Wherever a save stops, a damaged companion is still in place or has been set aside.
 - Wherever startup stops, the new firmware loads the same preset. Discarding an abandoned pending
   file changes nothing about how the other files are read, even after a later edit.
@@ -132,14 +137,20 @@ Proved of the commands:
 - Every save keeps the whole list of ambiguous routes, except in a `dismiss` of that preset, which
   keeps the sound, and has printed the list by then. Startup saves just the preset that it
   recovered, and `load` changes no file.
+- Every save stores the earlier sounds just as the fold left them. `earlier` changes no file, and
+  picks the Nth of them whenever there are that many.
+- No rich file of more than 16 MiB is saved. That's checked on every save.
 
 Only tested:
 - That the real file calls do what the model says, which includes finding a free name for a damaged
   companion, and the lock. The tests kill the program, cut the power and fail the disk during
   saves, startups and dismissals on a simulated machine. They also run drawn histories of stopped
   commands and old edits, and commands two at a time. test/kill.py kills the built program at each
-  write, sync and rename of a save, and of a first save over a damaged companion.
+  write, sync and rename of a save, of each command that meets an edit, and of a first save over a
+  damaged companion.
 - That a damaged file or a later firmware's is recognized as such, and that a rich file from the
   first release still loads.
 - That startup gets to every preset, and that `save` and `change` store what you typed.
-- The text notation and the reports, including that the list of ambiguous routes is printed.
+- The text notation and the reports, including that the list of ambiguous routes is printed, and
+  that saving what `earlier` prints brings that sound back exactly.
+- That `earlier` takes N from the command line, and its exit codes and messages.
