@@ -1,7 +1,13 @@
 # Notes
 
 ## Open questions about the spec
-None.
+- Should a new name that can't be taken in, as on a full disk, hold anything up? Rules 9 and 10 need
+  it to, a little. `save`, `change`, `dismiss` and `inherit` fail for that name and for the one that
+  it was renamed from, and for no other. Startup reports, and leaves for next time, a preset that's
+  out of step and that the new name may have come from.
+- Should a read error that later goes away count as "can't be read"? It does, since a run can't tell
+  it from one that lasts. A new name that came from that preset is then imported, the preset keeps
+  all that it had under its own name, and `inherit` gives the new name its sound.
 
 ## Rules that must always hold
 1. A control or a route that I didn't touch under the old firmware keeps its full precision and its
@@ -16,6 +22,10 @@ None.
    folds have changed it too.
 8. What `earlier` prints is the same before and after any `startup`, `save`, `change` or `dismiss`,
    wherever that stops. No earlier sound is lost or kept twice.
+9. Wherever a command stops, a renamed preset loads under exactly one name, with all that it had.
+10. Taking in new names never changes what `load` or `earlier` prints for any name, wherever it
+    stops.
+11. `inherit` never changes what NAME's sound reduces to.
 
 ## Other rules that a user would notice
 - The two formats (README.md) are what we assume of the instrument. So is an old firmware that has
@@ -28,8 +38,21 @@ None.
   interrupted save changed too, the newer sound stays and the edit is listed as ambiguous.
 - A route that's rewired into an exact copy of a removed one is taken for a move, so it gets that
   one's hidden settings, and isn't listed.
-- Deleting a companion never deletes the rich preset, and the companion is made again. Renaming one
-  leaves the rich preset under its first name, and imports a coarse copy under the new one.
+- Deleting a companion never deletes the rich preset, and the companion is made again.
+- A whole companion with no rich file is a new name. It's a rename if exactly one preset whose
+  companion is missing last gave the old firmware an equal one. Otherwise it's a copy if some
+  presets' sounds, from before or after their waiting edits, reduce to it and are all the same.
+  Otherwise it's imported.
+- So copying a companion and deleting the original is a rename, and a rename with an edit is an
+  import, beside which the former name comes back.
+- A preset whose interrupted save found no companion gave the old firmware none, so nothing is a
+  rename of it. A preset that can't be loaded, whichever of its files is the cause, isn't matched.
+- A renamed preset offers its sound to copies under its new name, and takes that name's place in
+  the order.
+- `save`, `change`, `dismiss` and `inherit` take in every new name first, even if they then fail for
+  a missing preset or a mistaken line. No later startup reports those names as new.
+- `inherit` is a fold of its own, after any that was waiting. It leaves SOURCE's waiting edits
+  waiting. If it's run twice, the ambiguous routes that it finds are listed twice.
 - Only a fold that changes the sound makes an earlier sound, whichever command is first to meet the
   edits. An import, a finished interrupted save, a companion that the saver makes again and a fold
   that only lists a route make none.
