@@ -27,6 +27,8 @@ type Command =
 type OldCommand =
   | load(name: Name)                  // print a companion
   | change(name: Name, lines: Lines)  // change or create a companion, as in "cutoff 70"
+  | copy(from: Name, to: Name)        // copy a companion
+  | rename(from: Name, to: Name)      // rename a companion
 
 type Lines = List<Text> where it.size > 0
 
@@ -43,6 +45,8 @@ claim never uses files except [
   bank.Bank.discard,
   bank.Bank.remove_temporary_files,
   old_firmware.change,
+  old_firmware.duplicate,
+  old_firmware.rename,
 ]
 
 // Those are planned from what was just read, so a rich file that can't be read stops them both.
@@ -66,6 +70,10 @@ fn run(folder: Path, command: Command) -> u8 {
     command == :dismiss(name) or saved.ambiguities == (files.recover()?.preset.ambiguities else [])
   }
 
+  if command is :old(:copy(first, second) | :rename(first, second)) and first == second {
+    return complain(2, "the two names are the same")
+  }
+
   match command {
     :startup => return print_report(startup.run(folder))
     :save(name) => commands.save(folder, name, io.read_stdin().utf8_lossy())
@@ -75,6 +83,8 @@ fn run(folder: Path, command: Command) -> u8 {
     :dismiss(name) => commands.dismiss(folder, name)
     :old(:load(name)) => io.write_stdout(old_firmware.load(folder, name))
     :old(:change(name, lines)) => old_firmware.change(folder, name, lines)
+    :old(:copy(from, to)) => old_firmware.duplicate(folder, from, to)
+    :old(:rename(from, to)) => old_firmware.rename(folder, from, to)
   }
 
   0

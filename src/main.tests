@@ -877,3 +877,35 @@ test "a fold that a full rich file has no room for leaves the preset readable" w
     expect (output("load pad"), output("earlier pad")) == (noisy_pad(10), pad)
   })
 }
+
+test "the old firmware copies or renames only the companion, and replaces any that's there"
+    with scenarios {
+  with_pad(() => {
+    expect output("save lead", lead) == ""
+    if each(false, true) { write_file("bank/lead.pat", "torn".repeat(99)) }
+    rich_files = ["pad", "lead", "warm"].map(name => read_file_bytes("bank/{name}.preset"))
+    (verb, to) = (each("copy", "rename"), each("lead", "warm"))
+    expect presets("old {verb} pad {to}") == CommandResult {}
+
+    expect output("old load {to}") == reduced_pad
+    expect (read_file_bytes("bank/pad.pat") is none) == (verb == "rename")
+    expect ["pad", "lead", "warm"].map(name => read_file_bytes("bank/{name}.preset")) == rich_files
+  })
+}
+
+test "the old firmware needs two names and a whole companion to copy or rename" with scenarios {
+  with_pad(() => {
+    verb = each("copy", "rename")
+    write_file("bank/torn.pat", "PAT1")
+    for name in ["pad", "bass"] {
+      expect presets("old {verb} {name} {name}") == failure(2, "the two names are the same")
+    }
+
+    for name in ["bass", "torn"] {
+      expect presets("old {verb} {name} pad") == failure(1, "there's no whole preset named {name}")
+    }
+
+    expect presets("old {verb} pad ../warm").exit_code == 2
+    expect output("old load pad") == reduced_pad
+  })
+}

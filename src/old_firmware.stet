@@ -15,9 +15,21 @@ pub fn load(folder: Path, name: Name) -> Text {
 pub fn change(folder: Path, name: Name, lines: [Text]) {
   var edited = read_after_restart(folder, name) else Patch {}
   for line in lines { notation.edit_patch(edit edited, line) }
+  write(folder, name, edited)
+}
 
+pub fn duplicate(folder: Path, from: Name, to: Name) {
+  write(folder, to, read_after_restart(folder, from) else fail NoPreset { name: from })
+}
+
+pub fn rename(folder: Path, from: Name, to: Name) {
+  if read_after_restart(folder, from) is none { fail NoPreset { name: from } }
+  io.rename(bank.companion_path(folder, from), bank.companion_path(folder, to))
+}
+
+fn write(folder: Path, name: Name, companion: Patch) {
   file = file_changes.create(bank.companion_path(folder, name))
-  file.add(edited.encode())
+  file.add(companion.encode())
   file.sync()
 }
 
