@@ -53,6 +53,23 @@ pub data Files {
   has_pending: [Bool; 2] = [false; 2],  // for each side
 }
 
+// Returns the companion of a new name, which is a whole one that has no rich file.
+pub fn Files.new_companion(self) -> Patch? {
+  if @record is none { @companion.loaded() } else { none }
+}
+
+// Returns the companion that this preset last gave the old firmware, which a crash may have left
+// stale.
+pub fn Files.given(self) -> Patch? {
+  record = try @record
+  if @is_interrupted() { record.replaced } else { record.preset.sound.reduced() }
+}
+
+// Returns that companion if it's gone, as it is after a rename.
+pub fn Files.missing_companion(self) -> Patch? {
+  if @companion is :missing { @given() } else { none }
+}
+
 pub table Verdict  | explanation: Str {
   in_step          | "in step"
   interrupted      | "a save was interrupted, and the newer sound stands"
