@@ -3,7 +3,7 @@ import file_changes
 import io
 import ./patch
 import ./preset { Preset }
-import ./recovery { Companion, Files, Record, Side, Step }
+import ./recovery { Companion, Files, MoveStep, Record, Side, Step }
 
 // Hidden names are left to temporary files, and to what other systems put on a card.
 pub type Name = Text where is_name(it), "can't be empty, start with a dot or contain a slash"
@@ -15,6 +15,7 @@ fn is_name(text: Str) -> Bool {
 pub type Trouble =
   | unreadable_rich(Name)
   | companion_behind(io.Error)  // The save took effect, but a later step failed.
+  | changed(Name)               // Another program changed the files without taking the lock.
 
 pub fn Trouble.message(self) -> Text {
   match self {
@@ -22,6 +23,17 @@ pub fn Trouble.message(self) -> Text {
       "{name}.preset is damaged or from a later firmware. Move it away to use the companion"
     :companion_behind(failure) =>
       "the sound is saved, but the old firmware may not have it yet: {failure.unquoted()}"
+    :changed(name) => "the bank changed while {name} was being taken in"
+  }
+}
+
+// Returns the message of a failure that has been caught, given as `() => fail e`.
+pub fn explain(failure: fn() -> Text fails Trouble | io.Error) -> Text {
+  failure() catch e {
+    match e {
+      Trouble(trouble) => trouble.message()
+      io.Error(error) => error.unquoted()
+    }
   }
 }
 
@@ -63,6 +75,18 @@ pub fn Bank.names(self) -> List<Name> {
   }
 
   names.keys().sorted()
+}
+
+// Returns the names that have a companion's file and no rich one, in order.
+pub fn Bank.names_with_no_rich_file(self) -> List<Name> {
+  files = Set.of(io.list_names(@folder))
+  var names = List<Name>()
+  for file in files {
+    stem = file.strip_suffix(".pat") else continue
+    if not files.has("{stem}.preset") and Name.of(stem) is some(name) { names.push(name) }
+  }
+
+  names.sorted()
 }
 
 pub fn read_companion(folder: Path, name: Name) -> Companion {
@@ -127,6 +151,21 @@ pub fn Bank.save(self, name: Name, files: Files, saved: Preset) {
     }
 
     if step is :commit(_) { is_committed = true }
+  }
+}
+
+// Moves a renamed preset to its new name. `moved` and `files` are what `read` returned for the two.
+pub fn Bank.move(self, former: Name, moved: Files, name: Name, files: Files) {
+  proved require files.new_companion() is some(companion) and moved.missing_companion() == companion
+
+  for step in moved.steps_to_move() { @perform_move(former, name, step) }
+}
+
+fn Bank.perform_move(self, former: Name, name: Name, step: MoveStep) {
+  match step {
+    :at_new(inner) => @perform(name, inner)
+    :at_former(inner) => @perform(former, inner)
+    :hand_over => io.rename(@rich_path(former), @rich_path(name))
   }
 }
 

@@ -34,14 +34,15 @@ type Lines = List<Text> where it.size > 0
 
 Options is cli.Cli { bank as "BANK", command as "COMMAND" }
 
-// A preset's files change only by the steps of a save or a discard, apart from the stand-in's
-// edits.
+// A preset's files change only by the steps of a save, a move or a discard, apart from the
+// stand-in's edits.
 claim never uses files except [
   files.read,
   io.lock,
   io.sync,
   io.make_folders,
   bank.Bank.save,
+  bank.Bank.move,
   bank.Bank.discard,
   bank.Bank.remove_temporary_files,
   old_firmware.change,

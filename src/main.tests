@@ -909,3 +909,149 @@ test "the old firmware needs two names and a whole companion to copy or rename" 
     expect output("old load pad") == reduced_pad
   })
 }
+
+// Makes the old firmware do each of these in turn.
+fn under_old_firmware(commands: [Text]) {
+  for command in commands { expect presets("old {command}") == CommandResult {} }
+}
+
+// Returns all that `load` and `earlier` print for a name, or none if it doesn't load.
+fn holdings(name: Str) -> List<Text>? {
+  loaded = presets("load {name}")
+  if loaded.exit_code != 0 {
+    expect loaded == failure(1, "there's no whole preset named {name}")
+    expect presets("earlier {name}") == loaded
+    return none
+  }
+
+  var printed: List<Text> = [without_zeros(loaded.stdout)]
+  for age in 1..=8 {
+    ended = presets("earlier {name} {age}")
+    if ended.exit_code != 0 { break }
+    printed.push(without_zeros(ended.stdout))
+  }
+
+  printed
+}
+
+fn has_no_files(name: Str) -> Bool {
+  ["preset", "pat", "pending-a", "pending-b"].all(
+    kind => read_file_bytes("bank/{name}.{kind}") is none
+  )
+}
+
+// Gives `pad` an ambiguous route and an earlier sound.
+fn rewire_pad() {
+  under_old_firmware(["change pad 'route 1 lfo shape 2'"])
+  _ = output("startup")
+}
+
+const rewired_pad = pad.replace("lfo pitch 301 via=wheel", "lfo shape 260")
+
+test "a renamed preset moves with all that it had, and its copies get only the sound"
+    with scenarios {
+  with_pad(() => {
+    rewire_pad()
+    had = holdings("pad")
+    write_file("bank/pad.pending-a", "PA")
+    under_old_firmware(["rename pad warm", "copy warm warm-2"])
+    expect output("startup") == """
+      warm: renamed from pad under the old firmware
+      {rewired_listing("  ")}
+      warm-2: copied from warm under the old firmware
+      """
+    expect has_no_files("pad")
+    expect holdings("warm") == had and holdings("warm-2") == [rewired_pad]
+    expect output("startup") == "warm: in step\n{rewired_listing("  ")}\nwarm-2: in step"
+  })
+}
+
+test "the newer sound stands when a stale companion is renamed" with scenarios {
+  with_pad(() => {
+    interrupt_save_of(lead)
+    under_old_firmware(["rename pad warm", "copy warm z"])
+    under_old_firmware(["change a 'cutoff 15' 'route 1 wheel drive 31'"])
+    expect output("startup") == """
+      a: copied from warm under the old firmware
+      warm: renamed from pad under the old firmware
+      z: made under the old firmware
+      """
+    expect has_no_files("pad")
+    expect (holdings("a"), holdings("warm")) == ([lead], [lead])
+    expect output("old load warm") == reduced_lead
+    expect output("startup") == "a: in step\nwarm: in step\nz: in step"
+  })
+}
+
+test "a pending file that the new name had doesn't make its companion look stale" with scenarios {
+  with_pad(() => {
+    write_file("bank/warm.pending-a", "PA")
+    under_old_firmware(["rename pad warm"])
+    expect output("startup") == """
+      warm: discarded a save that stopped before it took effect
+      warm: renamed from pad under the old firmware
+      """
+    expect (output("load warm"), output("startup")) == (pad, "warm: in step")
+  })
+}
+
+test "a copy gets its source's sound from before the edits that are waiting, or from after them"
+    with scenarios {
+  with_pad(() => {
+    under_old_firmware(["copy pad z", "change pad 'noise 10'", "copy pad a"])
+    expect output("startup") == """
+      a: copied from pad under the old firmware
+      pad: edited under the old firmware
+        noise 0 -> noise 1290
+      z: copied from pad under the old firmware
+      """
+    expect (holdings("a"), holdings("z")) == ([noisy_pad(10)], [pad])
+  })
+}
+
+const coarse_pad = "cutoff 9030\nresonance 2967\nroute 1 lfo pitch 260"
+const restored = "the companion was missing or damaged, and the rich preset stands"
+
+test "a new name that different sounds fit is imported, and they're named" with scenarios {
+  with_pad(() => {
+    expect output("save twin", pad.replace("9001", "9002")) == ""
+    expect output("save same", pad) == ""
+    remove_file("bank/twin.pat")
+    under_old_firmware(["rename pad warm"])
+    expect output("startup") == """
+      pad: {restored}
+      same: in step
+      twin: {restored}
+      warm: made under the old firmware
+        could be a copy of: pad, same, twin
+      """
+    expect holdings("warm") == [coarse_pad]
+  })
+}
+
+test "a damaged companion wasn't renamed, and an unreadable rich file is never matched"
+    with scenarios {
+  with_pad(() => {
+    expect output("save lead", lead) == ""
+    under_old_firmware(["copy pad warm", "rename lead solo"])
+    for file in ["pad.pat", "lead.preset"] { write_file("bank/{file}", "torn") }
+    ended = presets("startup")
+    expect ended.exit_code == 1 and read_file("bank/lead.preset") == "torn"
+    expect ended.stdout.lines() == [
+      "pad: {restored}",
+      "solo: made under the old firmware",
+      "warm: copied from pad under the old firmware",
+    ]
+  })
+}
+
+test "a patch that's renamed over another preset is folded into it" with scenarios {
+  with_pad(() => {
+    expect output("save lead", lead) == ""
+    under_old_firmware(["rename pad lead"])
+    report = output("startup")
+    expect report.starts_with("lead: edited under the old firmware\n")
+    expect report.ends_with("\npad: {restored}")
+    expect (output("earlier lead"), output("load pad")) == (lead, pad)
+  })
+}

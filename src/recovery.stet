@@ -184,3 +184,26 @@ pub fn Files.steps_to_save(self, saved: Preset) -> List<Step> {
   if @companion is :damaged { steps.insert(0, :set_aside) }
   steps
 }
+
+// A renamed preset's files go to its new name by these steps, each durable before the next.
+pub type MoveStep =
+  | at_new(Step)
+  | at_former(Step)
+  | hand_over  // Rename the rich file. This is when the move takes effect.
+
+// `self` is the former name's files. No file of the new name's counts until it has a rich file, so
+// the evidence that its companion is stale, or isn't, is put in place first.
+pub fn Files.steps_to_move(self) -> List<MoveStep> {
+  var steps: List<MoveStep> = [:at_new(:clear(:a)), :at_new(:clear(:b))]
+  if @record is some(record) and @is_interrupted() {
+    steps.push(:at_new(:stage(record.side, record.preset.sound.reduced())))
+    steps.push(:hand_over)
+    steps.push(:at_new(:publish(record.side)))
+  } else {
+    steps.push(:hand_over)
+  }
+
+  steps.push(:at_former(:clear(:a)))
+  steps.push(:at_former(:clear(:b)))
+  steps
+}

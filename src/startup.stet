@@ -1,21 +1,23 @@
 // What the new firmware does as it starts: it brings each preset's two files back into step.
-import io
 import printf
 import ./bank { Bank, Name }
+import ./intake { Intake }
 import ./notation
+import ./origins { Origin }
+import ./recovery { Files, Verdict }
 
 pub data Report { text: Text = "", failures: List<Text> = [] }
+
+const discarded = "discarded a save that stopped before it took effect"
 
 // A preset that fails doesn't hold up the others.
 pub fn run(folder: Path) -> Report {
   presets = bank.open_to_edit(folder)
+  taken = intake.run(presets)
   var report = Report {}
   for name in presets.names() {
-    settle(presets, name, edit report) catch e {
-      report.failures.push(match e {
-        bank.Trouble(trouble) => trouble.message()
-        io.Error(failure) => failure.unquoted()
-      })
+    visit(presets, name, taken, edit report) catch e {
+      report.failures.push(bank.explain(() => fail e))
     }
   }
 
@@ -23,15 +25,47 @@ pub fn run(folder: Path) -> Report {
   report
 }
 
+fn visit(presets: Bank, name: Name, taken: Intake, edit report: Report) {
+  if taken.failures.get(name) is some(failure) {
+    report.failures.push(failure.message)
+  } else if taken.origins.get(name) is some(origin) {
+    announce(presets, name, taken.new_names[name], origin, edit report)
+  } else {
+    settle(presets, name, edit report)
+  }
+}
+
+// Reports a new name that has been taken in, whose files were `found` before that.
+fn announce(presets: Bank, name: Name, found: Files, origin: Origin, edit report: Report) {
+  title = printable(name)
+  for _ in found.abandoned_sides() { report.text.add("{title}: {discarded}\n") }
+
+  match origin {
+    :renamed(former) => {
+      listed = presets.read(name).recover()?.preset.ambiguities else []
+      report.text.add("{title}: renamed from {printable(former)} under the old firmware\n")
+      report.text.add(notation.write_ambiguities(listed, "  "))
+    }
+    :copied(offer) =>
+      report.text.add("{title}: copied from {printable(offer.name)} under the old firmware\n")
+    :imported(sources) => {
+      report.text.add("{title}: {Verdict.imported.explanation}\n")
+      if not sources.is_empty() {
+        report.text.add("  could be a copy of: {printable(sources.join(", "))}\n")
+      }
+    }
+  }
+}
+
 fn settle(presets: Bank, name: Name, edit report: Report) {
   // Startup saves just what `load` would have shown.
   claim before Bank.save(_, _, files, saved) { saved == files.recover()?.preset }
 
-  title = printf.replace_control_chars(name)
+  title = printable(name)
   files = presets.read(name)
   for side in files.abandoned_sides() {
     presets.discard(name, files, side)
-    report.text.add("{title}: discarded a save that stopped before it took effect\n")
+    report.text.add("{title}: {discarded}\n")
   }
 
   found = files.recover() else {
@@ -53,3 +87,5 @@ fn settle(presets: Bank, name: Name, edit report: Report) {
 
   report.text.add(notation.write_ambiguities(found.preset.ambiguities, "  "))
 }
+
+fn printable(names: Str) -> Text { printf.replace_control_chars(names) }

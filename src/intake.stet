@@ -1,0 +1,74 @@
+// Takes in new names, which are whole companions that have no rich file. This comes before any
+// other change to a bank, since a save, or a companion that's made again, can hide where one came
+// from.
+import ./bank { Bank, Name }
+import ./origins { Origin, Sources }
+import ./patch { Patch }
+import ./preset { Preset }
+import ./recovery { Files }
+import ./sound { Sound }
+
+// A new name that couldn't be taken in.
+pub data Failure { name: Name, message: Text }
+
+pub data Intake {
+  new_names: Map<Name, Files> = Map(),  // as they were found
+  origins: Map<Name, Origin> = Map(),
+  failures: Map<Name, Failure> = Map(),
+}
+
+// This reads no preset's rich file unless there's a new name.
+fn survey(presets: Bank) -> Intake {
+  var found = Intake {}, companions = Map<Name, Patch>()
+  for name in presets.names_with_no_rich_file() {
+    files = presets.read(name) catch e {
+      found.failures[name] = Failure { name, message: bank.explain(() => fail e) }
+      continue
+    }
+
+    companions[name] = files.new_companion() else continue
+    found.new_names[name] = files
+  }
+
+  if companions.is_empty() { return found }
+
+  var sources = Sources()
+  for name in presets.names() {
+    if companions.has(name) { continue }
+
+    // A preset that can't be read is never matched. Startup reports it when it gets there.
+    sources.add(name, presets.read(name) catch _ { continue })
+  }
+
+  found.origins = sources.trace(companions)
+  found
+}
+
+// A name that fails doesn't hold up the others.
+pub fn run(presets: Bank) -> Intake {
+  var found = survey(presets)
+  for name, origin in found.origins {
+    take_in(presets, name, origin) catch e {
+      found.failures[name] = Failure { name, message: bank.explain(() => fail e) }
+    }
+  }
+
+  found
+}
+
+fn take_in(presets: Bank, name: Name, origin: Origin) {
+  files = presets.read(name)
+  companion = files.new_companion() else fail bank.Trouble.changed(name)
+  match origin {
+    :renamed(former) => {
+      moved = presets.read(former)
+      if moved.missing_companion() != companion { fail bank.Trouble.changed(name) }
+      presets.move(former, moved, name, files)
+    }
+    :copied(offer) => {
+      if offer.sound.reduced() != companion { fail bank.Trouble.changed(name) }
+      presets.save(name, files, Preset { sound: offer.sound })
+    }
+    :imported(_) => presets.save(name, files, Preset { sound: Sound.from_patch(companion) })
+  }
+}
