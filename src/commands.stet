@@ -1,6 +1,7 @@
 // What the new firmware does with one preset.
 import io
 import ./bank { Name }
+import ./intake
 import ./notation
 import ./preset { Preset, max_earlier }
 
@@ -24,9 +25,8 @@ pub fn save(folder: Path, name: Name, text: Str) {
 pub fn load(folder: Path, name: Name) -> Text {
   claim never uses files except [files.read, io.lock, io.sync]
 
-  found = bank.open_to_read(folder).read(name).recover() else fail NoPreset { name }
-  notation.write_sound(found.preset.sound)
-    + notation.write_ambiguities(found.preset.ambiguities, "# ")
+  found = intake.look_up(bank.open_to_read(folder), name) else fail NoPreset { name }
+  notation.write_sound(found.sound) + notation.write_ambiguities(found.ambiguities, "# ")
 }
 
 // Like `load`, this writes nothing, and counts an edit that's still waiting to be folded in.
@@ -34,20 +34,18 @@ pub fn earlier(folder: Path, name: Name, age: Age) -> Text {
   claim never uses files except [files.read, io.lock, io.sync]
 
   // If the preset has that many earlier sounds, this gives just the one that was asked for.
-  claim every bank.Bank.read(_, _) returned files {
-    succeeds == (age <= (files.recover()?.preset.earlier.size else 0))
-  }
+  claim every intake.look_up(_, _) returned now { succeeds == (age <= (now?.earlier.size else 0)) }
 
   claim if succeeds {
-    any bank.Bank.read(_, read_name) returned files {
+    any intake.look_up(_, read_name) returned loaded {
       read_name == name
-        and files.recover() is some(now)
-        and result == notation.write_sound(now.preset.earlier[age - 1])
+        and loaded is some(now)
+        and result == notation.write_sound(now.earlier[age - 1])
     }
   }
 
-  found = bank.open_to_read(folder).read(name).recover() else fail NoPreset { name }
-  sounds = found.preset.earlier
+  found = intake.look_up(bank.open_to_read(folder), name) else fail NoPreset { name }
+  sounds = found.earlier
   notation.write_sound(sounds.get(age - 1) else fail TooFewEarlier { name, count: sounds.size })
 }
 

@@ -44,6 +44,25 @@ fn survey(presets: Bank) -> Intake {
   found
 }
 
+// Returns the preset that startup would leave under this name, and changes no file.
+pub fn look_up(presets: Bank, name: Name) -> Preset? {
+  files = presets.read(name)
+
+  // Only a new name, or a preset whose companion is missing, depends on the rest of the bank.
+  if files.new_companion() is not none or files.missing_companion() is not none {
+    for new_name, origin in survey(presets).origins {
+      match origin {
+        :renamed(former) if former == name => return none
+        :renamed(former) if new_name == name => return presets.read(former).recover()?.preset
+        :copied(offer) if new_name == name => return Preset { sound: offer.sound }
+        else => {}
+      }
+    }
+  }
+
+  files.recover()?.preset
+}
+
 // A name that fails doesn't hold up the others.
 pub fn run(presets: Bank) -> Intake {
   var found = survey(presets)

@@ -1055,3 +1055,38 @@ test "a patch that's renamed over another preset is folded into it" with scenari
     expect (output("earlier lead"), output("load pad")) == (lead, pad)
   })
 }
+
+// Leaves a rename and a copy of `pad`, and a copy of `lead` from before an edit that's waiting.
+fn leave_new_names() {
+  rewire_pad()
+  expect output("save lead", lead) == ""
+  under_old_firmware(["rename pad warm", "copy warm warm-2", "copy lead solo"])
+  under_old_firmware(["change lead 'noise 10'"])
+}
+
+// Checks the answers for that bank, which are the same until a command changes `lead`.
+fn expect_new_names() {
+  expect holdings("pad") is none
+  expect holdings("warm") == ["{rewired_pad}\n{rewired_listing("# ")}", pad]
+  expect holdings("warm-2") == [rewired_pad]
+  expect holdings("solo") == [lead]
+}
+
+fn bank_files() -> List<(Text, List<u8>?)> {
+  ["pad", "warm", "warm-2", "lead", "solo"].flat_map(name => {
+    ["{name}.preset", "{name}.pat"].map(file => (file, read_file_bytes("bank/{file}")))
+  })
+}
+
+test "load and earlier answer for new names as startup would leave them, and change no file"
+    with scenarios {
+  with_pad(() => {
+    leave_new_names()
+    files = bank_files()
+    expect_new_names()
+    expect bank_files() == files
+
+    _ = output("startup")
+    expect_new_names()
+  })
+}
