@@ -16,6 +16,7 @@ pub type Trouble =
   | unreadable_rich(Name)
   | companion_behind(io.Error)  // The save took effect, but a later step failed.
   | changed(Name)               // Another program changed the files without taking the lock.
+  | held_up(Text)               // A preset has to wait for a new name that failed.
 
 pub fn Trouble.message(self) -> Text {
   match self {
@@ -24,6 +25,7 @@ pub fn Trouble.message(self) -> Text {
     :companion_behind(failure) =>
       "the sound is saved, but the old firmware may not have it yet: {failure.unquoted()}"
     :changed(name) => "the bank changed while {name} was being taken in"
+    :held_up(message) => message
   }
 }
 

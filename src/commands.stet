@@ -1,6 +1,6 @@
 // What the new firmware does with one preset.
 import io
-import ./bank { Name }
+import ./bank { Bank, Name }
 import ./intake
 import ./notation
 import ./preset { Preset, max_earlier }
@@ -14,7 +14,7 @@ pub type Age = Int where 1 <= it <= max_earlier
 pub fn save(folder: Path, name: Name, text: Str) {
   sound = notation.read_sound(text)
   io.make_folders(folder)
-  presets = bank.open_to_edit(folder)
+  presets = intake.open_to_change(folder, name)
   files = presets.read(name)
   replaced = files.recover()?.preset else Preset { sound }
   presets.save(name, files, Preset { ..replaced, sound })
@@ -50,13 +50,15 @@ pub fn earlier(folder: Path, name: Name, age: Age) -> Text {
 }
 
 pub fn change(folder: Path, name: Name, lines: [Text]) {
-  update(folder, name, (edit changed) => {
+  update(intake.open_to_change(folder, name), name, (edit changed) => {
     for line in lines { notation.edit_sound(edit changed.sound, line) }
   })
 }
 
+pub fn dismiss(folder: Path, name: Name) { clear_list(intake.open_to_change(folder, name), name) }
+
 // Prints the list first, since an edit may have added to it after it was last shown.
-pub fn dismiss(folder: Path, name: Name) {
+fn clear_list(presets: Bank, name: Name) {
   claim before bank.Bank.save(_, dismissed_name, files, saved) {
     dismissed_name == name and saved.sound == files.recover()?.preset.sound
   }
@@ -69,14 +71,13 @@ pub fn dismiss(folder: Path, name: Name) {
     }
   }
 
-  update(folder, name, (edit changed) => {
+  update(presets, name, (edit changed) => {
     io.write_stdout(notation.write_ambiguities(changed.ambiguities, "dismissing: "))
     changed.ambiguities.clear()
   })
 }
 
-fn update<E>(folder: Path, name: Name, apply: fn(edit Preset) fails E) {
-  presets = bank.open_to_edit(folder)
+fn update<E>(presets: Bank, name: Name, apply: fn(edit Preset) fails E) {
   files = presets.read(name)
   var found = files.recover() else fail NoPreset { name }
   apply(edit found.preset)

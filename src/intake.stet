@@ -11,10 +11,25 @@ import ./sound { Sound }
 // A new name that couldn't be taken in.
 pub data Failure { name: Name, message: Text }
 
+pub fn Failure.holding_up(self, held: Name) -> bank.Trouble {
+  :held_up("{held} is left as it is, since {@name} couldn't be taken in: {@message}")
+}
+
 pub data Intake {
   new_names: Map<Name, Files> = Map(),  // as they were found
   origins: Map<Name, Origin> = Map(),
   failures: Map<Name, Failure> = Map(),
+  failures_by_companion: Map<Patch, Failure> = Map(),
+}
+
+// Returns the failure of a new name that may have come from this preset. Bringing the preset into
+// step could change what that name is taken for next time.
+pub fn Intake.failure_near(self, files: Files) -> Failure? {
+  for companion in [files.given(), files.record?.preset.sound.reduced()] {
+    if @failures_by_companion.get(companion else continue) is some(failure) { return failure }
+  }
+
+  none
 }
 
 // This reads no preset's rich file unless there's a new name.
@@ -68,11 +83,29 @@ pub fn run(presets: Bank) -> Intake {
   var found = survey(presets)
   for name, origin in found.origins {
     take_in(presets, name, origin) catch e {
-      found.failures[name] = Failure { name, message: bank.explain(() => fail e) }
+      failure = Failure { name, message: bank.explain(() => fail e) }
+      found.failures[name] = failure
+      if found.new_names[name].new_companion() is some(companion) {
+        found.failures_by_companion[companion] = failure
+      }
     }
   }
 
   found
+}
+
+// Opens a bank to change one preset, and takes in every new name. Only that preset's own intake has
+// to succeed, or the change would be made to a coarse import, or to a sound that has been renamed.
+pub fn open_to_change(folder: Path, name: Name) -> Bank {
+  presets = bank.open_to_edit(folder)
+  taken = run(presets)
+  for new_name, failure in taken.failures {
+    if new_name == name or taken.origins.get(new_name) == Origin.renamed(name) {
+      fail failure.holding_up(name)
+    }
+  }
+
+  presets
 }
 
 fn take_in(presets: Bank, name: Name, origin: Origin) {

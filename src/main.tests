@@ -1090,3 +1090,86 @@ test "load and earlier answer for new names as startup would leave them, and cha
     expect_new_names()
   })
 }
+
+test "a command that changes a preset first takes in every new name, silently" with scenarios {
+  with_pad(() => {
+    leave_new_names()
+    expect output(each("save lead", "change lead 'cutoff 5'", "dismiss lead"), "drive 5") == ""
+    expect has_no_files("pad")
+    expect_new_names()
+    expect output("startup").count(": in step") == 4
+  })
+}
+
+test "a new name is changed as the preset that it is, and the former name is free" with scenarios {
+  with_pad(() => {
+    leave_new_names()
+    match each("change", "dismiss", "save", "former") {
+      "change" => {
+        expect output("change solo 'noise 5'") == ""
+        expect holdings("solo") == ["noise 5\n{lead}"]
+      }
+      "dismiss" => {
+        expect output("dismiss warm") == rewired_listing("dismissing: ")
+        expect holdings("warm") == [rewired_pad, pad]
+      }
+      "save" => {
+        expect output("save pad", lead) == ""
+        expect holdings("pad") == [lead] and output("earlier warm") == pad
+      }
+      else => {
+        expect presets(each("change pad 'noise 5'", "dismiss pad"))
+          == failure(1, "there's no whole preset named pad")
+        expect_new_names()
+      }
+    }
+  })
+}
+
+// Keeps a name from being taken in or saved, and returns the message that this causes.
+fn obstruct(name: Str) -> Text {
+  write_file("bank/{name}.pending-a/stuck", "")
+  "bank/{name}.pending-a: the folder isn't empty"
+}
+
+test "a new name that fails holds up a change only to itself or its former name" with scenarios {
+  with_pad(() => {
+    leave_new_names()
+    reason = obstruct("warm")
+    write_file("bank/stranger.preset", "PRE3")
+    for name in ["pad", "warm"] {
+      expect presets("save {name}", lead)
+        == failure(1, "{name} is left as it is, since warm couldn't be taken in: {reason}")
+    }
+
+    expect output("save lead", "drive 5") == ""
+    expect_new_names()
+
+    _ = obstruct("late")
+    under_old_firmware(["copy lead late"])
+    expect output("change lead 'noise 5'") == ""
+  })
+}
+
+test "startup leaves the presets that a failed new name still needs, and goes on" with scenarios {
+  with_pad(() => {
+    leave_new_names()
+    under_old_firmware(["change bass 'drive 10'"])
+    (solo, warm) = (obstruct("solo"), obstruct("warm"))
+    ended = presets("startup")
+    expect ended.exit_code == 1
+    expect ended.stdout.lines()
+      == ["bass: made under the old firmware", "warm-2: copied from warm under the old firmware"]
+    expect ended.stderr.lines() == [
+      "presets: lead is left as it is, since solo couldn't be taken in: {solo}",
+      "presets: pad is left as it is, since warm couldn't be taken in: {warm}",
+      "presets: {solo}",
+      "presets: {warm}",
+    ]
+    expect_new_names()
+
+    for name in ["solo", "warm"] { remove_file("bank/{name}.pending-a/stuck") }
+    expect output("startup").contains("warm: renamed from pad")
+    expect_new_names()
+  })
+}

@@ -31,7 +31,7 @@ fn visit(presets: Bank, name: Name, taken: Intake, edit report: Report) {
   } else if taken.origins.get(name) is some(origin) {
     announce(presets, name, taken.new_names[name], origin, edit report)
   } else {
-    settle(presets, name, edit report)
+    settle(presets, name, taken, edit report)
   }
 }
 
@@ -57,7 +57,7 @@ fn announce(presets: Bank, name: Name, found: Files, origin: Origin, edit report
   }
 }
 
-fn settle(presets: Bank, name: Name, edit report: Report) {
+fn settle(presets: Bank, name: Name, taken: Intake, edit report: Report) {
   // Startup saves just what `load` would have shown.
   claim before Bank.save(_, _, files, saved) { saved == files.recover()?.preset }
 
@@ -76,7 +76,10 @@ fn settle(presets: Bank, name: Name, edit report: Report) {
     return
   }
 
-  if found.verdict is not :in_step { presets.save(name, files, found.preset) }
+  if found.verdict is not :in_step {
+    if taken.failure_near(files) is some(failure) { fail failure.holding_up(name) }
+    presets.save(name, files, found.preset)
+  }
 
   report.text.add("{title}: {found.verdict.explanation}\n")
   if files.record is some(record) {
