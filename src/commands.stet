@@ -1,9 +1,11 @@
 // What the new firmware does with one preset.
 import io
+import printf
 import ./bank { Bank, Name }
 import ./intake
 import ./notation
 import ./preset { Preset, max_earlier }
+import ./sound { Sound }
 
 pub data NoPreset { name: Name }
 pub data TooFewEarlier { name: Name, count: Size }
@@ -75,6 +77,25 @@ fn clear_list(presets: Bank, name: Name) {
     io.write_stdout(notation.write_ambiguities(changed.ambiguities, "dismissing: "))
     changed.ambiguities.clear()
   })
+}
+
+// Returns its report, so that the bank isn't locked while that waits for a reader.
+pub fn inherit(folder: Path, name: Name, source: Name) -> Text {
+  presets = intake.open_to_change(folder, name)
+  parent = intake.look_up(presets, source) else fail NoPreset { name: source }
+  heir = save_heir(presets, name, parent.sound)
+  printf.replace_control_chars("{name}: inherited from {source}")
+    + "\n"
+    + notation.write_changes(parent.sound, heir.sound)
+    + notation.write_ambiguities(heir.ambiguities, "  ")
+}
+
+fn save_heir(presets: Bank, name: Name, source: Sound) -> Preset {
+  files = presets.read(name)
+  found = files.recover() else fail NoPreset { name }
+  heir = found.preset.inherited(source)
+  presets.save(name, files, heir)
+  heir
 }
 
 fn update<E>(presets: Bank, name: Name, apply: fn(edit Preset) fails E) {

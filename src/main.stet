@@ -16,13 +16,14 @@ data Options {
 }
 
 type Command =
-  | startup                           // finish interrupted saves, and fold in old edits
-  | save(name: Name)                  // save the sound on standard input
-  | load(name: Name)                  // print a sound
-  | earlier(name: Name, n: Age?)      // print a sound that old edits replaced; 1 is the newest
-  | change(name: Name, lines: Lines)  // change controls or routes, as in "cutoff 9001"
-  | dismiss(name: Name)               // stop listing a preset's ambiguous routes
-  | old(OldCommand)                   // act as the old firmware would
+  | startup                            // finish interrupted saves, and fold in old edits
+  | save(name: Name)                   // save the sound on standard input
+  | load(name: Name)                   // print a sound
+  | earlier(name: Name, n: Age?)       // print a sound that old edits replaced; 1 is the newest
+  | change(name: Name, lines: Lines)   // change controls or routes, as in "cutoff 9001"
+  | dismiss(name: Name)                // stop listing a preset's ambiguous routes
+  | inherit(name: Name, source: Name)  // give an edited copy the precision of its source
+  | old(OldCommand)                    // act as the old firmware would
 
 type OldCommand =
   | load(name: Name)                  // print a companion
@@ -71,9 +72,7 @@ fn run(folder: Path, command: Command) -> u8 {
     command == :dismiss(name) or saved.ambiguities == (files.recover()?.preset.ambiguities else [])
   }
 
-  if command is :old(:copy(first, second) | :rename(first, second)) and first == second {
-    return complain(2, "the two names are the same")
-  }
+  if repeats_a_name(command) { return complain(2, "the two names are the same") }
 
   match command {
     :startup => return print_report(startup.run(folder))
@@ -82,6 +81,7 @@ fn run(folder: Path, command: Command) -> u8 {
     :earlier(name, age) => io.write_stdout(commands.earlier(folder, name, age else 1))
     :change(name, lines) => commands.change(folder, name, lines)
     :dismiss(name) => commands.dismiss(folder, name)
+    :inherit(name, source) => io.write_stdout(commands.inherit(folder, name, source))
     :old(:load(name)) => io.write_stdout(old_firmware.load(folder, name))
     :old(:change(name, lines)) => old_firmware.change(folder, name, lines)
     :old(:copy(from, to)) => old_firmware.duplicate(folder, from, to)
@@ -89,6 +89,13 @@ fn run(folder: Path, command: Command) -> u8 {
   }
 
   0
+}
+
+fn repeats_a_name(command: Command) -> Bool {
+  match command {
+    :inherit(first, second) | :old(:copy(first, second) | :rename(first, second)) => first == second
+    else => false
+  }
 }
 
 fn print_report(report: startup.Report) -> u8 {

@@ -934,11 +934,11 @@ fn holdings(name: Str) -> List<Text>? {
   printed
 }
 
-fn has_no_files(name: Str) -> Bool {
-  ["preset", "pat", "pending-a", "pending-b"].all(
-    kind => read_file_bytes("bank/{name}.{kind}") is none
-  )
+fn files_of(name: Str) -> List<List<u8>?> {
+  ["preset", "pat", "pending-a", "pending-b"].map(kind => read_file_bytes("bank/{name}.{kind}"))
 }
+
+fn has_no_files(name: Str) -> Bool { files_of(name).all(file => file is none) }
 
 // Gives `pad` an ambiguous route and an earlier sound.
 fn rewire_pad() {
@@ -1072,19 +1072,14 @@ fn expect_new_names() {
   expect holdings("solo") == [lead]
 }
 
-fn bank_files() -> List<(Text, List<u8>?)> {
-  ["pad", "warm", "warm-2", "lead", "solo"].flat_map(name => {
-    ["{name}.preset", "{name}.pat"].map(file => (file, read_file_bytes("bank/{file}")))
-  })
-}
-
 test "load and earlier answer for new names as startup would leave them, and change no file"
     with scenarios {
   with_pad(() => {
     leave_new_names()
-    files = bank_files()
+    names = ["pad", "warm", "warm-2", "lead", "solo"]
+    files = names.map(files_of)
     expect_new_names()
-    expect bank_files() == files
+    expect names.map(files_of) == files
 
     _ = output("startup")
     expect_new_names()
@@ -1171,5 +1166,103 @@ test "startup leaves the presets that a failed new name still needs, and goes on
     for name in ["solo", "warm"] { remove_file("bank/{name}.pending-a/stuck") }
     expect output("startup").contains("warm: renamed from pad")
     expect_new_names()
+  })
+}
+
+test "a rename and a copy keep their sound, and an edited copy inherits it" with scenarios {
+  with_pad(() => {
+    expect output("save pad", rich_pad) == ""
+    under_old_firmware([
+      "copy pad bright",
+      "change bright 'cutoff 100' 'route 1 lfo pitch 5'",
+      "rename pad warm",
+      "copy warm warm2",
+    ])
+    expect presets("startup") == CommandResult {
+      stdout: """
+        bright: made under the old firmware
+        warm: renamed from pad under the old firmware
+        warm2: copied from warm under the old firmware
+
+        """,
+    }
+
+    expect presets("inherit bright warm2") == CommandResult {
+      stdout: """
+        bright: inherited from warm2
+          cutoff 9001 slew=40 -> cutoff 12900 slew=40
+          route 1 lfo pitch 301 via=wheel -> route 1 lfo pitch 650 via=wheel
+
+        """,
+    }
+
+    expect holdings("bright") == [
+      rich_pad.replace("9001", "12900").replace("301", "650"),
+      "cutoff 12900\nresonance 2967\nroute 1 lfo pitch 650",
+    ]
+  })
+}
+
+test "inherit is a fold of its own, after one that's waiting, and leaves its source alone"
+    with scenarios {
+  with_pad(() => {
+    under_old_firmware(["change bright 'cutoff 70'"])
+    _ = output("startup")
+    under_old_firmware(["change bright 'resonance 23'", "change pad 'cutoff 5' 'noise 10'"])
+    (source, companion) = (files_of("pad"), output("old load bright"))
+    expect output("inherit bright pad") == """
+      bright: inherited from pad
+        cutoff 645 curve=exponential slew=40 -> cutoff 9030 curve=exponential slew=40
+        route 1 lfo pitch 301 via=wheel -> route 1 none
+      """
+    heir = "cutoff 9030 curve=exponential slew=40\nresonance 3003 slew=5\nroute 5 pedal volume 7001"
+    had: List<Text> = [heir, "cutoff 9030\nresonance 2967", "cutoff 9030"]
+    expect holdings("bright") == had
+    expect (files_of("pad"), output("old load bright")) == (source, companion)
+
+    // This one changes nothing, so it keeps nothing.
+    _ = output("inherit bright pad")
+    expect holdings("bright") == had
+  })
+}
+
+test "inherit adds the routes that it finds to the list, and none of its source's" with scenarios {
+  with_pad(() => {
+    expect output("save source", pad) == ""
+    rewire_pad()
+    twice = "{rewired_listing("  ")}\n{rewired_listing("  ")}"
+    expect output("inherit pad source")
+      == "pad: inherited from source\n  route 1 lfo pitch 301 via=wheel -> route 1 lfo shape 260\n{twice}"
+
+    under_old_firmware(["rename pad warm", "copy warm bright", "change bright 'noise 10'"])
+    expect output("inherit bright warm") == "bright: inherited from warm\n  noise 0 -> noise 1290"
+    expect listing("bright").is_empty() and listing("warm").size == 6
+    expect presets("earlier bright 2") == failure(1, "bright has 1 earlier sound")
+  })
+}
+
+test "inherit needs two presets that load" with scenarios {
+  with_pad(() => {
+    under_old_firmware(["rename pad warm"])
+    write_file("bank/torn.preset", "PRE3")
+    for name in ["warm", "bass"] {
+      expect presets("inherit {name} {name}") == failure(2, "the two names are the same")
+    }
+
+    for names in ["warm pad", "pad warm"] {
+      expect presets("inherit {names}") == failure(1, "there's no whole preset named pad")
+    }
+
+    for names in ["warm torn", "torn warm"] { expect presets("inherit {names}").exit_code == 1 }
+    expect holdings("warm") == [pad] and read_file("bank/torn.preset") == "PRE3"
+  })
+}
+
+test "inherit isn't held up by a source that loads, but can't be taken in" with scenarios {
+  with_pad(() => {
+    under_old_firmware(["rename pad warm", "copy warm bright", "change bright 'noise 10'"])
+    _ = obstruct("warm")
+    _ = output("inherit bright warm")
+    expect output("load bright") == noisy_pad(10)
   })
 }

@@ -39,7 +39,7 @@ fn route_line(slot: Size, held: Route?) -> Text {
 }
 
 // Returns a line for each control and each route that has changed.
-pub fn differences(before: Sound, after: Sound) -> List<Text> {
+fn differences(before: Sound, after: Sound) -> List<Text> {
   var lines = List<Text>()
   for control in Control.all {
     (was, now) = (before.knobs[Int(control)], after.knobs[Int(control)])
@@ -56,6 +56,11 @@ pub fn differences(before: Sound, after: Sound) -> List<Text> {
   }
 
   lines
+}
+
+// Writes those lines as a report has them.
+pub fn write_changes(before: Sound, after: Sound) -> Text {
+  differences(before, after).map(line => "  {line}\n").join("")
 }
 
 // Each version of a route is written as the line that would put it in its slot.

@@ -100,13 +100,28 @@ pub fn Preset.folded(self, base: Patch, found: Patch) -> Preset {
   }
 
   changed = Sound { knobs, routes: slots }
+  Preset { sound: changed, ambiguities, earlier: @earlier_after(changed) }
+}
+
+// Takes this preset for a copy of `source` that was then edited under the old firmware.
+pub fn Preset.inherited(self, source: Sound) -> Preset {
+  heir = Preset { sound: source }.folded(source.reduced(), @sound.reduced())
+  Preset {
+    sound: heir.sound,
+    ambiguities: @ambiguities + heir.ambiguities,
+    earlier: @earlier_after(heir.sound),
+  }
+}
+
+// Returns the earlier sounds as a fold that ends at `changed` leaves them.
+fn Preset.earlier_after(self, changed: Sound) -> EarlierSounds {
   var earlier: List<Sound> = @earlier
   if changed != @sound {
     earlier.truncate(max_earlier - 1)
     earlier.insert(0, @sound)
   }
 
-  Preset { sound: changed, ambiguities, earlier }
+  earlier
 }
 
 // A route that the old firmware left as it was, in whatever slot, is kept whole or listed whole.

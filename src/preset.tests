@@ -155,3 +155,7 @@ test "when any routes are changed in place, none silently loses or gains hidden 
       or folded.ambiguities.any(listed => listed.slot == slot and listed.rich == before[slot])
   }
 }
+
+test "an heir reduces to just what it did before" (heir: Preset, source: Sound) {
+  expect heir.inherited(source).sound.reduced() == heir.sound.reduced()
+}

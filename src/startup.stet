@@ -83,9 +83,7 @@ fn settle(presets: Bank, name: Name, taken: Intake, edit report: Report) {
 
   report.text.add("{title}: {found.verdict.explanation}\n")
   if files.record is some(record) {
-    for line in notation.differences(record.preset.sound, found.preset.sound) {
-      report.text.add("  {line}\n")
-    }
+    report.text.add(notation.write_changes(record.preset.sound, found.preset.sound))
   }
 
   report.text.add(notation.write_ambiguities(found.preset.ambiguities, "  "))
