@@ -4,10 +4,11 @@
 - Should a new name that can't be taken in, as on a full disk, hold anything up? Rules 9 and 10 need
   it to, a little. `save`, `change`, `dismiss` and `inherit` fail for that name and for the one that
   it was renamed from, and for no other. Startup reports, and leaves for next time, a preset that's
-  out of step and that the new name may have come from.
-- Should a read error that later goes away count as "can't be read"? It does, since a run can't tell
-  it from one that lasts. A new name that came from that preset is then imported, the preset keeps
-  all that it had under its own name, and `inherit` gives the new name its sound.
+  out of step and that the new name may have come from. Those four commands don't wait like that, so
+  changing the source of a copy that failed can leave that copy to be imported.
+- When is a rich file one that "can't be read"? When it's damaged, or two reads in a row fail. New
+  names are then judged without it, even if the disk later recovers. That preset keeps all that it
+  had under its own name, and `inherit` can give its sound to a name that was imported meanwhile.
 
 ## Rules that must always hold
 1. A control or a route that I didn't touch under the old firmware keeps its full precision and its

@@ -1,6 +1,7 @@
 // Takes in new names, which are whole companions that have no rich file. This comes before any
 // other change to a bank, since a save, or a companion that's made again, can hide where one came
 // from.
+import io
 import ./bank { Bank, Name }
 import ./origins { Origin, Sources }
 import ./patch { Patch }
@@ -36,7 +37,7 @@ pub fn Intake.failure_near(self, files: Files) -> Failure? {
 fn survey(presets: Bank) -> Intake {
   var found = Intake {}, companions = Map<Name, Patch>()
   for name in presets.names_with_no_rich_file() {
-    files = presets.read(name) catch e {
+    files = read_or_retry(presets, name) catch e {
       found.failures[name] = Failure { name, message: bank.explain(() => fail e) }
       continue
     }
@@ -52,11 +53,16 @@ fn survey(presets: Bank) -> Intake {
     if companions.has(name) { continue }
 
     // A preset that can't be read is never matched. Startup reports it when it gets there.
-    sources.add(name, presets.read(name) catch _ { continue })
+    sources.add(name, read_or_retry(presets, name) catch _ { continue })
   }
 
   found.origins = sources.trace(companions)
   found
+}
+
+// Leaving a name out changes what the others are taken for, so one slip of the disk isn't enough.
+fn read_or_retry(presets: Bank, name: Name) -> Files {
+  presets.read(name) catch io.Error(_) { presets.read(name) }
 }
 
 // Returns the preset that startup would leave under this name, and changes no file.

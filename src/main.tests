@@ -1064,12 +1064,11 @@ fn leave_new_names() {
   under_old_firmware(["change lead 'noise 10'"])
 }
 
-// Checks the answers for that bank, which are the same until a command changes `lead`.
-fn expect_new_names() {
+fn expect_new_names(solo: Str = lead) {
   expect holdings("pad") is none
   expect holdings("warm") == ["{rewired_pad}\n{rewired_listing("# ")}", pad]
   expect holdings("warm-2") == [rewired_pad]
-  expect holdings("solo") == [lead]
+  expect holdings("solo") == [copy solo]
 }
 
 test "load and earlier answer for new names as startup would leave them, and change no file"
@@ -1264,5 +1263,150 @@ test "inherit isn't held up by a source that loads, but can't be taken in" with 
     _ = obstruct("warm")
     _ = output("inherit bright warm")
     expect output("load bright") == noisy_pad(10)
+  })
+}
+
+test "wherever a command that takes in new names stops, each name loads the same" with scenarios {
+  set_time_limit(240s)
+  with_pad(() => {
+    leave_new_names()
+    command = each("startup", "save lead")
+    _ = simulate(() => presets(command, "drive 5"))
+
+    // A save isn't held up by a copy that failed, and so may replace the sound that it was a copy
+    // of.
+    is_orphaned = files_of("solo")[0] is none and output("load lead") == "drive 5"
+    solo = if is_orphaned { "cutoff 1935\nroute 1 wheel drive 4030" } else { lead }
+    expect_new_names(solo)
+    _ = output("startup")
+    power_loss()
+    expect_new_names(solo)
+    expect has_no_files("pad")
+  })
+}
+
+test "wherever the rename of a stale companion stops, the newer sound has just the new name"
+    with scenarios {
+  set_time_limit(120s)
+  with_pad(() => {
+    interrupt_save_of(lead)
+    under_old_firmware(["rename pad warm"])
+    _ = simulate(() => presets("startup"))
+
+    expect holdings("pad") is none and holdings("warm") == [lead]
+
+    // An edit before the move has taken effect makes the new name an import.
+    is_moved = read_file_bytes("bank/warm.preset") is not none
+    under_old_firmware(["change warm 'noise 10'"])
+    _ = output("startup")
+    power_loss()
+    if is_moved {
+      expect has_no_files("pad") and holdings("warm") == ["noise 1290\n{lead}", lead]
+    } else {
+      expect holdings("pad") == [lead] and holdings("warm") == ["noise 1290\n{coarse_pad}"]
+    }
+  })
+}
+
+test "wherever a save under a former name stops, the renamed preset has all that it had"
+    with scenarios {
+  set_time_limit(120s)
+  with_pad(() => {
+    rewire_pad()
+    had = holdings("pad")
+    under_old_firmware(["rename pad warm"])
+    _ = simulate(() => presets("save pad", lead))
+
+    expect holdings("warm") == had
+    expect holdings("pad") is none or holdings("pad") == [lead]
+  })
+}
+
+// If one of the two got its companion back first, the other would look renamed.
+test "wherever startup stops, a name that two presets could have had is neither's" with scenarios {
+  set_time_limit(120s)
+  with_pad(() => {
+    twin = pad.replace("9001", "9002")
+    expect output("save twin", twin) == ""
+    remove_file("bank/twin.pat")
+    under_old_firmware(["rename pad warm"])
+    _ = simulate(() => presets("startup"))
+
+    expect (holdings("pad"), holdings("twin"), holdings("warm")) == ([pad], [twin], [coarse_pad])
+  })
+}
+
+test "wherever inherit stops, it has happened once or not at all, and the companion is the same"
+    with scenarios {
+  set_time_limit(120s)
+  with_pad(() => {
+    under_old_firmware(["copy pad bright", "change bright 'noise 10'"])
+    ended = simulate(() => presets("inherit bright pad"))
+
+    coarse = "noise 1290\n{coarse_pad}"
+    now = holdings("bright")
+    expect now == [noisy_pad(10), coarse] or (now == [coarse] and ended.exit_code != 0)
+    expect output("old load bright") == "noise 10\n{reduced_pad}"
+    expect holdings("pad") == [pad]
+  })
+}
+
+test "two commands that meet new names at once act as if one ran after the other" with scenarios {
+  set_time_limit(120s)
+  with_pad(() => {
+    under_old_firmware(["rename pad warm", "copy warm bright", "change bright 'noise 10'"])
+    first = each("startup", "inherit bright warm", "load warm")
+    second = each("startup", "change warm 'drive 5'", "inherit warm bright", "load pad")
+    check_concurrent("bank {first}", "bank {second}", reads: [
+      "bank load warm",
+      "bank load bright",
+      "bank earlier bright",
+    ])
+  })
+}
+
+type Place = a | b | c | d
+type Pair = Int where 1 <= it <= 2
+
+// What a musician does to a bank of a few names, of which the first two start as presets.
+type Shuffle =
+  | copy(Place, Place)
+  | rename(Place, Place)
+  | remove(Place)
+  | turn(Place, Pair)
+  | save(Place, Pair, Pair, Syncs?)  // The second number is lost in the companion.
+  | startup(Syncs?)
+
+type Shuffles = List<Shuffle> where it.size <= 10
+
+test "through any history of renames and copies, startup changes nothing that loads" (
+  shuffles: Shuffles,
+) with scenarios {
+  set_time_limit(120s)
+  scenarios.run(main, autostart: false, () => {
+    expect (output("save a", "noise 131 slew=1"), output("save b", "noise 261 slew=1")) == ("", "")
+    for shuffle in shuffles + [:startup(none)] {
+      match shuffle {
+        :copy(from, to) => _ = presets("old copy {from.name} {to.name}")
+        :rename(from, to) => _ = presets("old rename {from.name} {to.name}")
+        :remove(place) => if files_of(place.name)[1] is not none {
+          remove_file("bank/{place.name}.pat")
+        }
+        :turn(place, value) => under_old_firmware(["change {place.name} 'noise {value}'"])
+        :save(place, value, slew, syncs) => {
+          others = Place.all.filter(other => other != place)
+          before = others.map(other => holdings(other.name))
+          _ = stopping_after(syncs, "save {place.name}", "noise {value * 130 + 1} slew={slew}")
+          expect others.map(other => holdings(other.name)) == before
+        }
+        :startup(syncs) => {
+          before = Place.all.map(place => holdings(place.name))
+          _ = stopping_after(syncs, "startup")
+          expect Place.all.map(place => holdings(place.name)) == before
+        }
+      }
+    }
+
+    expect output("startup").lines().all(line => line.ends_with(": in step"))
   })
 }
