@@ -104,3 +104,39 @@ assert seen == {
     ("pad.damaged-1", True, False),
     ("pad.damaged-1", True, True),
 }, seen
+
+
+def holdings(name):
+    """Returns how `load` and `earlier` end for a name."""
+    commands = [[PROGRAM, "bank", verb, name] for verb in ["load", "earlier"]]
+    runs = [subprocess.run(command, capture_output=True) for command in commands]
+    return [(run.returncode, run.stdout) for run in runs]
+
+
+# A preset with an earlier sound and a listed route is copied and renamed, perhaps while it's stale.
+for is_stale, command in itertools.product([False, True], [["startup"], ["save", "bass"]]):
+    for call in [*CALLS, "/^unlink"]:
+        for count in itertools.count(1):
+            presets("bank", "save", "pad", sound=f"{SOUND}\n{ROUTE}")
+            presets("bank", "old", "change", "pad", "route 1 lfo shape 2")
+            stale = (bank / "pad.pat").read_bytes()
+            presets("bank", "change", "pad", "cutoff 2001")
+            presets("bank", "old", "copy", "pad", "x")
+            if is_stale:
+                (bank / "pad.pat").rename(bank / "pad.pending-b")
+                (bank / "pad.pat").write_bytes(stale)
+
+            had = holdings("pad")
+            presets("bank", "old", "rename", "pad", "warm")
+            presets("bank", "old", "copy", "warm", "z")
+            before = {name: holdings(name) for name in ["pad", "warm", "x", "z"]}
+            assert before["warm"] == had and before["pad"] == [(1, b"")] * 2
+            was_killed = is_killed(call, count, "bank", *command, sound="noise 5")
+            assert {name: holdings(name) for name in before} == before, (command, call, count)
+
+            presets("bank", "startup")
+            assert {name: holdings(name) for name in before} == before, (command, call, count)
+            assert not list(bank.glob("pad.*")), (command, call, count)
+            shutil.rmtree(bank)
+            if not was_killed:
+                break
