@@ -159,6 +159,18 @@ pub fn Bank.save(self, name: Name, files: Files, saved: Preset) {
 // Moves a renamed preset to its new name. `moved` and `files` are what `read` returned for the two.
 pub fn Bank.move(self, former: Name, moved: Files, name: Name, files: Files) {
   proved require files.new_companion() is some(companion) and moved.missing_companion() == companion
+  claim never uses files except [Bank.perform_move]
+
+  // Like a save, it takes just the model's steps, in order, and stops if one fails.
+  claim before Bank.perform_move(_, from, to, step) {
+    (from, to) == (former, name)
+      and moved.steps_to_move().get(Bank.perform_move.calls.size) == step
+      and Bank.perform_move never failed
+  }
+
+  claim if succeeds {
+    Bank.perform_move.calls.size == moved.steps_to_move().size and Bank.perform_move never failed
+  }
 
   for step in moved.steps_to_move() { @perform_move(former, name, step) }
 }

@@ -81,6 +81,13 @@ fn clear_list(presets: Bank, name: Name) {
 
 // Returns its report, so that the bank isn't locked while that waits for a reader.
 pub fn inherit(folder: Path, name: Name, source: Name) -> Text {
+  // The source's sound is the one that `load` would print.
+  claim before save_heir(_, heir_name, sound) {
+    heir_name == name and any intake.look_up(_, parent_name) returned parent {
+      parent_name == source and parent?.sound == sound
+    }
+  }
+
   presets = intake.open_to_change(folder, name)
   parent = intake.look_up(presets, source) else fail NoPreset { name: source }
   heir = save_heir(presets, name, parent.sound)
@@ -91,6 +98,13 @@ pub fn inherit(folder: Path, name: Name, source: Name) -> Text {
 }
 
 fn save_heir(presets: Bank, name: Name, source: Sound) -> Preset {
+  // Any edits that were waiting are folded in first.
+  claim before bank.Bank.save(_, saved_name, files, saved) {
+    saved_name == name and files.recover() is some(had) and saved == had.preset.inherited(source)
+  }
+
+  claim if succeeds { bank.Bank.save(saved: result) returned _ }
+
   files = presets.read(name)
   found = files.recover() else fail NoPreset { name }
   heir = found.preset.inherited(source)

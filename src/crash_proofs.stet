@@ -2,7 +2,7 @@
 // start from any files at all, so they also cover a crash during the recovery from another.
 import ./patch { Patch }
 import ./preset { Preset }
-import ./recovery { Companion, Files, Side, Step }
+import ./recovery { Companion, Files, MoveStep, Side, Step }
 
 // `staged` is what each side's pending file holds. Nothing reads a pending file, so a torn `stage`
 // leaves the same `files` as a whole one does.
@@ -87,7 +87,7 @@ pub proof fn damaged_companion_is_never_lost(before: Model, saved: Preset, done:
   }
 }
 
-// main.stet claims that every save meets this `require`.
+// main.stet claims that every save but `inherit`'s own meets this `require`.
 pub proof fn no_earlier_sound_is_lost_or_doubled(before: Model, saved: Preset, done: StepsDone) {
   require saved.earlier == (before.files.recover()?.preset.earlier else [])
 
@@ -131,11 +131,7 @@ pub proof fn edits_are_told_from_crashes(
 
 // Startup first discards abandoned pending files, and then saves the preset unless it's in step.
 
-fn discarded(before: Model, side: Side) -> Files {
-  var run = Run { disk: before }
-  run.apply(:clear(side))
-  run.disk.files
-}
+fn discarded(before: Model, side: Side) -> Files { applied(before, :clear(side)).files }
 
 // So startup can stop after any discard, or go on with the files as it read them.
 pub proof fn discarding_changes_nothing(
@@ -171,4 +167,81 @@ pub proof fn preset_in_step_needs_no_save(files: Files, side: Side) {
       and files.companion == :whole(settled.preset.sound.reduced())
       and files.abandoned_sides().has(side) == files.has_pending[Int(side)]
   }
+}
+
+// A renamed preset's move changes the files of two names.
+pub data Pair { former: Model, renamed: Model }
+
+fn Pair.apply(edit self, step: MoveStep) {
+  match step {
+    :at_new(inner) => @renamed = applied(@renamed, inner)
+    :at_former(inner) => @former = applied(@former, inner)
+    :hand_over => @renamed.files.record = @former.files.record.take()
+  }
+}
+
+fn applied(take before: Model, step: Step) -> Model {
+  var run = Run { disk: before }
+  run.apply(step)
+  run.disk
+}
+
+const max_move_steps = 7
+
+pub type MoveStepsDone = Int where 0 <= it <= max_move_steps
+
+fn stopped_move(before: Pair, done: MoveStepsDone) -> Pair {
+  steps = before.former.files.steps_to_move()
+  var pair = copy before
+  for at in 0..max_move_steps {
+    if at < done and at < steps.size { pair.apply(steps[at]) }
+  }
+
+  pair
+}
+
+// Bank.move requires this of the files.
+spec fn is_rename(pair: Pair) -> Bool {
+  pair.renamed.files.new_companion() is some(companion)
+    and pair.former.files.missing_companion() == companion
+}
+
+// Either the two names look just as they did to the rules, or the new one alone has the preset.
+pub proof fn renamed_preset_has_one_name(before: Pair, done: MoveStepsDone) {
+  require is_rename(before)
+
+  spec after = stopped_move(before, done)
+  claim if after.renamed.files.record is none {
+    after.former.files == before.former.files
+      and after.renamed.files.companion == before.renamed.files.companion
+  } else {
+    after.former.files.recover() is none
+      and after.renamed.files.recover()?.preset == before.former.files.record?.preset
+      and after.renamed.files.companion is :whole(_)
+  }
+
+  // Later edits are measured from the companion that the old firmware has.
+  claim if after.renamed.files.record is not none {
+    after.renamed.files.given() == after.renamed.files.companion.loaded()
+  }
+}
+
+pub proof fn finished_move_leaves_nothing_to_do(before: Pair) {
+  require is_rename(before)
+
+  spec after = stopped_move(before, max_move_steps)
+  claim after.former.files == Files {}
+  claim after.renamed.files.recover()?.verdict == :in_step
+    and after.renamed.files.has_pending == [false, false]
+}
+
+// A copy or an import is still the same new name, or has just the sound that it was to get.
+pub proof fn stopped_copy_is_new_or_whole(before: Model, saved: Preset, done: StepsDone) {
+  require before.files.new_companion() == saved.sound.reduced()
+
+  spec after = stopped_save(before, saved, done).disk.files
+  claim after.companion == before.files.companion
+  claim after.record is none or after.recover()?.preset == saved
+
+  stale_companion_never_wins(before, saved, done)
 }

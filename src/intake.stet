@@ -67,18 +67,27 @@ fn read_or_retry(presets: Bank, name: Name) -> Files {
 
 // Returns the preset that startup would leave under this name, and changes no file.
 pub fn look_up(presets: Bank, name: Name) -> Preset? {
+  // A name that has a rich file loads just what its own files hold, unless it has been renamed.
+  claim if succeeds {
+    any Bank.read(_, read_name) returned files {
+      read_name == name
+        and (result == files.recover()?.preset
+          or files.new_companion() is not none
+          or (files.companion is :missing and result is none))
+    }
+  }
+
   files = presets.read(name)
 
   // Only a new name, or a preset whose companion is missing, depends on the rest of the bank.
-  if files.new_companion() is not none or files.missing_companion() is not none {
-    for new_name, origin in survey(presets).origins {
-      match origin {
-        :renamed(former) if former == name => return none
-        :renamed(former) if new_name == name => return presets.read(former).recover()?.preset
-        :copied(offer) if new_name == name => return Preset { sound: offer.sound }
-        else => {}
-      }
+  if files.new_companion() is not none {
+    match survey(presets).origins.get(name) {
+      some(:renamed(former)) => return presets.read(former).recover()?.preset
+      some(:copied(offer)) => return Preset { sound: offer.sound }
+      some(:imported(_)) | none => {}
     }
+  } else if files.missing_companion() is not none {
+    if survey(presets).origins.any((_, origin) => origin == :renamed(name)) { return none }
   }
 
   files.recover()?.preset
@@ -115,6 +124,24 @@ pub fn open_to_change(folder: Path, name: Name) -> Bank {
 }
 
 fn take_in(presets: Bank, name: Name, origin: Origin) {
+  // A copy or an import replaces no rich file, and leaves the old firmware the companion that it
+  // had.
+  claim before Bank.save(_, saved_name, files, saved) {
+    saved_name == name
+      and files.record is none
+      and files.companion == :whole(saved.sound.reduced())
+      and saved
+        == Preset { sound: if origin is :copied(offer) { offer.sound } else { saved.sound } }
+  }
+
+  claim before Bank.save(_, _, files, saved) {
+    origin is :copied(_) or (origin is :imported(_) and saved == files.recover()?.preset)
+  }
+
+  claim before Bank.move(_, former, _, moved_to, _) {
+    moved_to == name and origin == :renamed(former)
+  }
+
   files = presets.read(name)
   companion = files.new_companion() else fail bank.Trouble.changed(name)
   match origin {

@@ -6,7 +6,9 @@ import ./bank { Name }
 import ./commands { Age }
 import ./notation
 import ./old_firmware
+import ./preset { Preset }
 import ./recovery
+import ./sound { Sound }
 import ./startup
 
 // Keeps a synthesizer's presets in both its old and its new firmware's format.
@@ -51,14 +53,14 @@ claim never uses files except [
   old_firmware.rename,
 ]
 
-// Those are planned from what was just read, so a rich file that can't be read stops them both.
+// Those are planned from what was just read, so a rich file that can't be read stops them all.
 claim before bank.Bank.save(_, name, files, _) { last bank.Bank.read(_, name) returned files }
-claim before bank.Bank.discard(_, name, files, _) { last bank.Bank.read(_, name) returned files }
 
-// Whichever command meets an edit, it saves the earlier sounds just as the fold left them.
-claim before bank.Bank.save(_, _, files, saved) {
-  saved.earlier == (files.recover()?.preset.earlier else [])
+claim before bank.Bank.move(_, former, moved, name, files) {
+  last bank.Bank.read(_, former) returned moved and bank.Bank.read(_, name) returned files
 }
+
+claim before bank.Bank.discard(_, name, files, _) { last bank.Bank.read(_, name) returned files }
 
 // No file in a bank can use up the memory, and so keep startup from the other presets.
 claim before io.read(_, max_bytes) { max_bytes <= 16 * 1024 * 1024 }
@@ -66,10 +68,23 @@ claim before io.read(_, max_bytes) { max_bytes <= 16 * 1024 * 1024 }
 // Nothing is saved that's too large to be read again.
 claim before io.save(_, file, _) { file.size <= recovery.max_file_size }
 
+spec fn is_inherited(files: recovery.Files, saved: Preset) -> Bool {
+  files.recover() is some(had) and any source: Sound { saved == had.preset.inherited(source) }
+}
+
 fn run(folder: Path, command: Command) -> u8 {
+  // Whichever command meets an edit, it saves the earlier sounds just as the fold left them. Only
+  // `inherit`'s own save adds a fold of its own.
+  claim before bank.Bank.save(_, name, files, saved) {
+    saved.earlier == (files.recover()?.preset.earlier else [])
+      or (command is :inherit(heir, _) and heir == name and is_inherited(files, saved))
+  }
+
   // Every other command keeps the ambiguous routes, including those that it has just found.
   claim before bank.Bank.save(_, name, files, saved) {
-    command == :dismiss(name) or saved.ambiguities == (files.recover()?.preset.ambiguities else [])
+    command == :dismiss(name)
+      or saved.ambiguities == (files.recover()?.preset.ambiguities else [])
+      or (command is :inherit(heir, _) and heir == name and is_inherited(files, saved))
   }
 
   if repeats_a_name(command) { return complain(2, "the two names are the same") }

@@ -31,8 +31,16 @@ pub fn Sources.add(edit self, name: Name, files: Files) {
 // Takes each new name's companion, in order of name, and returns the origins with the renames
 // first.
 pub fn Sources.trace(self, new_names: Map<Name, Patch>) -> Map<Name, Origin> {
+  claim every name, origin in result {
+    new_names.get(name) is some(companion) and @fits(origin, companion)
+  }
+
   var origins = Map<Name, Origin>(), moved_to = Map<Name, Name>()
   for name, companion in new_names {
+    invariant every traced, origin in origins {
+      new_names.get(traced) is some(found) and @fits(origin, found)
+    }
+
     some([former]) = @missing.get(companion) else continue
     if moved_to.has(former) { continue }
     moved_to[former] = name
@@ -41,6 +49,10 @@ pub fn Sources.trace(self, new_names: Map<Name, Patch>) -> Map<Name, Origin> {
 
   var fitting = Map<Patch, List<Offer>>()
   for offer in @offers {
+    invariant every reduced, offers in fitting {
+      every held in offers { held.sound.reduced() == reduced }
+    }
+
     name = moved_to.get(offer.name) else offer.name
     fitting.get_or_insert(offer.sound.reduced(), []).push(Offer { ..offer, name })
   }
@@ -48,6 +60,12 @@ pub fn Sources.trace(self, new_names: Map<Name, Patch>) -> Map<Name, Origin> {
   // Thousands of new names may have the same companion, so each companion is judged once.
   var judged = Map<Patch, Origin>()
   for name, companion in new_names {
+    invariant every traced, origin in origins {
+      new_names.get(traced) is some(found) and @fits(origin, found)
+    }
+
+    invariant every found, origin in judged { @fits(origin, found) }
+
     if origins.has(name) { continue }
     origins[name] = judged.get_or_insert_by(companion, () => judge(fitting.get(companion) else []))
   }
@@ -55,7 +73,22 @@ pub fn Sources.trace(self, new_names: Map<Name, Patch>) -> Map<Name, Origin> {
   origins
 }
 
+// A rename is of the only preset that's missing that companion, and a copy's sound reduces to it.
+spec fn Sources.fits(self, origin: Origin, companion: Patch) -> Bool {
+  match origin {
+    :renamed(former) => @missing.get(companion) is some(formers) and formers == [former]
+    :copied(offer) => offer.sound.reduced() == companion
+    :imported(_) => true
+  }
+}
+
 fn judge(fitting: [Offer]) -> Origin {
+  // It never picks one of several sounds, and never passes over one that's alone.
+  claim (result is :copied(_))
+    == (fitting.size > 0 and every offer in fitting { offer.sound == fitting[0].sound })
+  claim if result is :copied(source) { fitting.has(source) }
+  claim result is not :renamed(_)
+
   first = fitting.min_by(offer => offer.name[..]) else return :imported(Frozen.of([]))
   if fitting.all(offer => offer.sound == first.sound) { return :copied(first) }
   :imported(Frozen.of(Set.of(fitting.map(offer => offer.name)).keys().sorted()))

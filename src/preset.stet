@@ -105,6 +105,21 @@ pub fn Preset.folded(self, base: Patch, found: Patch) -> Preset {
 
 // Takes this preset for a copy of `source` that was then edited under the old firmware.
 pub fn Preset.inherited(self, source: Sound) -> Preset {
+  // The old firmware hears no difference.
+  claim result.sound.reduced() == @sound.reduced()
+
+  // The sound and the new ambiguous routes are just those of the source's fold.
+  spec edited = Preset { sound: source }.folded(source.reduced(), @sound.reduced())
+  claim result.sound == edited.sound and result.ambiguities == @ambiguities + edited.ambiguities
+
+  claim if result.sound == @sound {
+    result.earlier == @earlier
+  } else {
+    result.earlier.size == min(@earlier.size + 1, 8)
+      and result.earlier[0] == @sound
+      and every at in 1..result.earlier.size { result.earlier[at] == @earlier[at - 1] }
+  }
+
   heir = Preset { sound: source }.folded(source.reduced(), @sound.reduced())
   Preset {
     sound: heir.sound,

@@ -194,16 +194,23 @@ pub type MoveStep =
 // `self` is the former name's files. No file of the new name's counts until it has a rich file, so
 // the evidence that its companion is stale, or isn't, is put in place first.
 pub fn Files.steps_to_move(self) -> List<MoveStep> {
-  var steps: List<MoveStep> = [:at_new(:clear(:a)), :at_new(:clear(:b))]
   if @record is some(record) and @is_interrupted() {
-    steps.push(:at_new(:stage(record.side, record.preset.sound.reduced())))
-    steps.push(:hand_over)
-    steps.push(:at_new(:publish(record.side)))
-  } else {
-    steps.push(:hand_over)
+    return [
+      :at_new(:clear(:a)),
+      :at_new(:clear(:b)),
+      :at_new(:stage(record.side, record.preset.sound.reduced())),
+      :hand_over,
+      :at_new(:publish(record.side)),
+      :at_former(:clear(:a)),
+      :at_former(:clear(:b)),
+    ]
   }
 
-  steps.push(:at_former(:clear(:a)))
-  steps.push(:at_former(:clear(:b)))
-  steps
+  [
+    :at_new(:clear(:a)),
+    :at_new(:clear(:b)),
+    :hand_over,
+    :at_former(:clear(:a)),
+    :at_former(:clear(:b)),
+  ]
 }
