@@ -3,9 +3,9 @@
 ## Open questions about the spec
 - Should a new name that can't be taken in, as on a full disk, hold anything up? Rules 9 and 10 need
   it to, a little. `save`, `change`, `dismiss` and `inherit` fail for that name and for the one that
-  it was renamed from, and for no other. Startup reports, and leaves for next time, a preset that's
-  out of step and that the new name may have come from. Those four commands don't wait like that, so
-  changing the source of a copy that failed can leave that copy to be imported.
+  it was renamed from, and for no other. Startup reports, and leaves for next time, a preset that the
+  new name may have come from, if it has edits waiting or no whole companion. Those four commands
+  don't wait like that, so changing the source of a copy that failed can leave it to be imported.
 - When is a rich file one that "can't be read"? When it's damaged, or two reads in a row fail. New
   names are then judged without it, even if the disk later recovers. That preset keeps all that it
   had under its own name, and `inherit` can give its sound to a name that was imported meanwhile.
@@ -50,6 +50,8 @@
   rename of it. A preset that can't be loaded, whichever of its files is the cause, isn't matched.
 - A renamed preset offers its sound to copies under its new name, and takes that name's place in
   the order.
+- If taking in a name stops partway, the next startup may report a discarded or an interrupted save
+  for it or its former name, and doesn't say "renamed" or "copied" if that had already taken effect.
 - `save`, `change`, `dismiss` and `inherit` take in every new name first, even if they then fail for
   a missing preset or a mistaken line. No later startup reports those names as new.
 - `inherit` is a fold of its own, after any that was waiting. It leaves SOURCE's waiting edits
@@ -94,5 +96,5 @@
 - A name has to leave room for ".pending-a", so on most disks it has at most 245 bytes. A companion
   with a longer one is reported, and isn't imported.
 - A preset's file that's a link to another in the bank can be loaded, but not saved. One that leads
-  out of the bank can't be loaded either.
+  out of the bank can't be loaded either. A link doesn't follow a preset that's renamed.
 - To delete a preset, remove both of its files. Its earlier sounds go with it.

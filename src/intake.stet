@@ -23,14 +23,16 @@ pub data Intake {
   failures_by_companion: Map<Patch, Failure> = Map(),
 }
 
-// Returns the failure of a new name that may have come from this preset. Bringing the preset into
-// step could change what that name is taken for next time.
-pub fn Intake.failure_near(self, files: Files) -> Failure? {
-  for companion in [files.given(), files.record?.preset.sound.reduced()] {
-    if @failures_by_companion.get(companion else continue) is some(failure) { return failure }
-  }
+// Returns the failure of a new name that could be taken for something else next time, if this
+// preset were brought into step.
+pub fn Intake.failure_needing(self, files: Files) -> Failure? {
+  // Making a companion again decides whether the preset can have been renamed.
+  if files.companion is not :whole(_) { return try @failures_by_companion.get(try files.given()) }
 
-  none
+  // A fold ends the offer of the sound from before it.
+  had = try files.record?.preset.sound
+  if files.recover()?.preset.sound == had { return none }
+  try @failures_by_companion.get(had.reduced())
 }
 
 // This reads no preset's rich file unless there's a new name.

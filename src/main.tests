@@ -1410,3 +1410,26 @@ test "through any history of renames and copies, startup changes nothing that lo
     expect output("startup").lines().all(line => line.ends_with(": in step"))
   })
 }
+
+test "a failed copy doesn't keep startup from finishing its source's interrupted save"
+    with scenarios {
+  with_pad(() => {
+    interrupt_save_of(lead)
+    under_old_firmware(["copy pad stale", "change fresh 'cutoff 15' 'route 1 wheel drive 31'"])
+    for name in ["stale", "fresh"] { _ = obstruct(name) }
+    expect presets("startup").stdout == "pad: a save was interrupted, and the newer sound stands\n"
+    expect (output("load stale"), output("load fresh")) == (coarse_pad, lead)
+  })
+}
+
+// Setting the damaged companion aside, and no more, would make the copy look like a rename.
+test "wherever startup stops, a copy of a preset whose companion is damaged stays a copy"
+    with scenarios {
+  with_pad(() => {
+    under_old_firmware(["copy pad warm"])
+    write_file("bank/pad.pat", "torn")
+    _ = simulate(() => presets("startup"))
+
+    expect (holdings("pad"), holdings("warm")) == ([pad], [pad])
+  })
+}

@@ -77,7 +77,7 @@ fn settle(presets: Bank, name: Name, taken: Intake, edit report: Report) {
   }
 
   if found.verdict is not :in_step {
-    if taken.failure_near(files) is some(failure) { fail failure.holding_up(name) }
+    if taken.failure_needing(files) is some(failure) { fail failure.holding_up(name) }
     presets.save(name, files, found.preset)
   }
 
