@@ -20,16 +20,46 @@ Build it on Linux with `stet build`, and put tmp/main on your PATH as `presets`.
 
 | `presets BANK …` | |
 |-|-|
-| `startup` | Finishes interrupted saves, folds in old edits, and imports presets made under the old firmware |
+| `startup` | Finishes interrupted saves, folds in old edits, and takes in presets that were made, renamed or copied under the old firmware |
 | `save NAME` | Saves the sound on standard input |
 | `load NAME` | Prints the sound as `startup` would leave it, and changes no file |
 | `earlier NAME [N]` | Prints the Nth newest sound that a fold replaced, as `startup` would leave things, and changes no file. N is 1 to 8, or 1 if left out |
 | `change NAME LINE…` | Changes controls or routes. To get a route back, pass its "set aside" line |
 | `dismiss NAME` | Prints the preset's ambiguous routes, and stops listing them |
+| `inherit NAME SOURCE` | Gives a copy that you edited under the old firmware the precision and hidden settings of its source |
 | `old load NAME`, `old change NAME LINE…` | Stands in for the old firmware, for trying a downgrade |
+| `old copy FROM TO`, `old rename FROM TO` | The same. These copy or rename only the companion, and replace any of TO's |
 
 It exits with 1 if a preset can't be read or saved, or has fewer than N earlier sounds, and with 2
-for a mistake in what you typed.
+for a mistake in what you typed, such as giving the same name twice.
+
+## Renames and copies
+
+The old firmware renames or copies only the companion, which leaves a *new name*: a whole companion
+with no rich file. The first of these rules that fits takes it in, with all renames before any copy.
+
+1. **Renamed.** Of the presets whose companion is missing, exactly one last gave the old firmware a
+   companion equal to this one. It moves to the new name with its sound, ambiguous routes and
+   earlier sounds, even if that companion was stale. Of several such new names, the first in order
+   is the rename.
+2. **Copied.** Some presets' sounds, from before or after their waiting edits, reduce to this
+   companion, and they're all the same sound. The new name gets that sound, and nothing else.
+3. **Otherwise** it's imported. If different sounds fitted, startup names their presets after
+   "could be a copy of".
+
+**These rules go by contents alone,** so an identical patch made by hand is taken for a copy or a
+rename. A rich file that can't be read is never matched, and a name that has a rich file is folded
+as usual, even if another patch was copied over it. `save`, `change`, `dismiss` and `inherit` first
+take in every new name, silently.
+
+The source of a copy that you edited is never guessed. Name it, and the differences are folded into
+its sound. If that changes the copy's sound, the one that it had is its newest earlier sound.
+
+    $ presets bank old copy pad bright
+    $ presets bank old change bright 'cutoff 100'
+    $ presets bank inherit bright pad
+    bright: inherited from pad
+      cutoff 9001 slew=40 -> cutoff 12900 slew=40
 
 ## Getting a sound back
 
@@ -81,6 +111,9 @@ are edits. **Copy or restore a bank as a whole folder:** without its pending fil
 looks like an edit. The disk's renames have to be atomic through a power cut, as ext4's are and
 FAT's aren't.
 
+A renamed preset moves by one rename of its rich file, once the new name has a pending file if, and
+only if, its companion is stale.
+
 Routes are followed by their source and target, so they can change slots. An edit is listed as
 ambiguous if a route may have been rewired, could be any of several with the same ends, doubles a
 route that the old firmware couldn't see, or conflicts with an interrupted save. If that save may
@@ -94,11 +127,13 @@ Proved, for every sound and every edit:
 - A control that it turned gets the new value, and keeps its hidden settings.
 - Each edit to a route is folded in or listed with both versions, and folding removes nothing from
   that list. A route never changes if the old firmware had a stale one in its slot.
-- A rich preset whose companion is missing or damaged is unchanged. A patch that has no rich preset
-  is imported as a sound that reduces to just that patch.
+- A rich preset whose companion is missing or damaged is unchanged. An imported patch becomes a
+  sound that reduces to just that patch, and so does a copy.
 - If a fold changes the sound, the one that it had becomes the newest earlier sound, in every bit,
   and the others move back one place, as far as the eighth. If the sound is unchanged, so are the
   earlier ones. An import has none.
+- `inherit` never changes what the sound reduces to. The new sound is the source's, folded as above.
+  The routes that this finds join the list, and the replaced sound is kept as by any other fold.
 - Both kinds of file read back as they were written.
 
 Proved of routes (src/route_proofs.stet):
@@ -124,30 +159,41 @@ files, including those that an earlier crash left (src/crash_proofs.stet):
   patch if it was left with none. That holds only if nothing deletes or damages the companion in
   between (NOTES.md).
 - Wherever a save stops, the earlier sounds are just those from before it, counting the one for an
-  edit that was waiting.
+  edit that was waiting. Only `inherit` adds to them as it saves.
 - Wherever a save stops, a damaged companion is still in place or has been set aside.
-- Wherever startup stops, the new firmware loads the same preset. Discarding an abandoned pending
-  file changes nothing about how the other files are read, even after a later edit.
+- Wherever startup stops in a preset's save, its files give the same preset. Discarding an abandoned
+  pending file changes nothing about how the other files are read, even after a later edit.
+- Wherever a renamed preset's move stops, either the former name's files and the new companion are
+  as they were, or the new name alone has the preset, with its list and its earlier sounds. A move
+  that finishes leaves it in step, and the former name with no files.
+- Wherever a copy or an import stops, its companion is unchanged, and it's still a new name or has
+  the whole sound that it was to get.
 
 Proved of the commands:
 - They change a preset's files only by the model's steps, planned from what they've just read. A
-  save takes its steps in order, stops at the first that fails, and succeeds only after the last.
-  `old change` and the removal of hidden temporary files are outside this.
+  save or a move takes its steps in order, stops at the first that fails, and succeeds only after
+  the last. The `old` commands and the removal of hidden temporary files are outside this.
+- A preset moves only to a new name whose companion is the one that it's missing. Taking in a copy
+  or an import replaces no rich file, and keeps the companion. That's checked on every call.
 - They take a rich file or a companion for missing only if nothing has its name.
 - Every save keeps the whole list of ambiguous routes, except in a `dismiss` of that preset, which
-  keeps the sound, and has printed the list by then. Startup saves just the preset that it
-  recovered, and `load` changes no file.
-- Every save stores the earlier sounds just as the fold left them. `earlier` changes no file, and
-  picks the Nth of them whenever there are that many.
+  keeps the sound, and has printed the list by then. Apart from new names, startup saves just the
+  preset that it recovered, and `load` changes no file.
+- Every save stores the earlier sounds just as the fold left them, or as `inherit`'s own fold then
+  did. `earlier` changes no file, and picks the Nth of them whenever there are that many. Finding
+  them for a new name is only tested.
 - No rich file of more than 16 MiB is saved. That's checked on every save.
 
 Only tested:
 - That the real file calls do what the model says, which includes finding a free name for a damaged
-  companion, and the lock. The tests kill the program, cut the power and fail the disk during
-  saves, startups and dismissals on a simulated machine. They also run drawn histories of stopped
-  commands and old edits, and commands two at a time. test/kill.py kills the built program at each
-  write, sync and rename of a save, of each command that meets an edit, and of a first save over a
-  damaged companion.
+  companion, and the lock. The tests kill the program, cut the power and fail the disk during saves,
+  startups, dismissals, moves and inherits on a simulated machine. They also run drawn histories of
+  stopped commands and old edits, and commands two at a time. test/kill.py kills the built program
+  at each write, sync and rename of a save, of each command that meets an edit, of a first save over
+  a damaged companion, and of taking in a rename and its copies.
+- That each new name gets the first rule that fits, which is compared with a slow model. That taking
+  in new names, wherever it stops, changes nothing that `load` or `earlier` prints for any name.
+  That `inherit` leaves its source alone. test/many.py starts 5,000 renamed presets.
 - That a damaged file or a later firmware's is recognized as such, and that a rich file from the
   first release still loads.
 - That startup gets to every preset, and that `save` and `change` store what you typed.
