@@ -6,9 +6,11 @@
   it was renamed from, and for no other. Startup reports, and leaves for next time, a preset that the
   new name may have come from, if it has edits waiting or no whole companion. Those four commands
   don't wait like that, so changing the source of a copy that failed can leave it to be imported.
-- When is a rich file one that "can't be read"? When it's damaged, or two reads in a row fail. New
-  names are then judged without it, even if the disk later recovers. That preset keeps all that it
-  had under its own name, and `inherit` can give its sound to a name that was imported meanwhile.
+- When is a rich file one that "can't be read"? When the file is at fault: it's damaged, too large,
+  a broken link, not a file or not permitted. A read that the disk fails may work next time, and
+  guessing would break rules 9 and 10. So while there are new names and the disk fails to read any
+  preset, none is taken in. Those names, and presets whose companion is missing, can't be loaded or
+  changed, and startup leaves edits waiting. The message names the file, which can be moved away.
 
 ## Rules that must always hold
 1. A control or a route that I didn't touch under the old firmware keeps its full precision and its
@@ -47,7 +49,7 @@
 - So copying a companion and deleting the original is a rename, and a rename with an edit is an
   import, beside which the former name comes back.
 - A preset whose interrupted save found no companion gave the old firmware none, so nothing is a
-  rename of it. A preset that can't be loaded, whichever of its files is the cause, isn't matched.
+  rename of it. A preset whose companion isn't a file or isn't permitted isn't matched either.
 - A renamed preset offers its sound to copies under its new name, and takes that name's place in
   the order.
 - If taking in a name stops partway, the next startup may report a discarded or an interrupted save

@@ -9,41 +9,43 @@ import ./preset { Preset }
 import ./recovery { Files }
 import ./sound { Sound }
 
-// A new name that couldn't be taken in.
-pub data Failure { name: Name, message: Text }
-
-pub fn Failure.holding_up(self, held: Name) -> bank.Trouble {
-  :held_up("{held} is left as it is, since {@name} couldn't be taken in: {@message}")
-}
-
 pub data Intake {
   new_names: Map<Name, Files> = Map(),  // as they were found
   origins: Map<Name, Origin> = Map(),
-  failures: Map<Name, Failure> = Map(),
-  failures_by_companion: Map<Patch, Failure> = Map(),
+  failures: Map<Name, Text> = Map(),  // why each name that failed wasn't taken in
+  failed_companions: Map<Patch, Name> = Map(),
+  disk_failure: Text? = none,  // why no name could be judged at all
 }
 
-// Returns the failure of a new name that could be taken for something else next time, if this
-// preset were brought into step.
-pub fn Intake.failure_needing(self, files: Files) -> Failure? {
+// Fails if bringing this preset into step could change what a name that's still new is taken for.
+pub fn Intake.check_not_needed(self, name: Name, files: Files) {
+  needed_for = companion_at_stake(files) else return
+  if @disk_failure is some(message) { fail held_up(name, "the new names", message) }
+  if @failed_companions.get(needed_for) is some(failed) {
+    fail held_up(name, failed, @failures[failed])
+  }
+}
+
+fn companion_at_stake(files: Files) -> Patch? {
+  record = files.record else return files.new_companion()
+
   // Making a companion again decides whether the preset can have been renamed.
-  if files.companion is not :whole(_) { return try @failures_by_companion.get(try files.given()) }
+  if files.companion is not :whole(_) { return files.given() }
 
   // A fold ends the offer of the sound from before it.
-  had = try files.record?.preset.sound
-  if files.recover()?.preset.sound == had { return none }
-  try @failures_by_companion.get(had.reduced())
+  if files.recover()?.preset.sound == record.preset.sound { return none }
+  record.preset.sound.reduced()
 }
 
-// This reads no preset's rich file unless there's a new name.
+fn held_up(name: Name, failed: Str, message: Str) -> bank.Trouble {
+  :held_up("{name} is left as it is, since {failed} couldn't be taken in: {message}")
+}
+
+// This reads no preset's rich file unless there may be a new name.
 fn survey(presets: Bank) -> Intake {
   var found = Intake {}, companions = Map<Name, Patch>()
   for name in presets.names_with_no_rich_file() {
-    files = read_or_retry(presets, name) catch e {
-      found.failures[name] = Failure { name, message: bank.explain(() => fail e) }
-      continue
-    }
-
+    files = read_if_possible(presets, name) else continue
     companions[name] = files.new_companion() else continue
     found.new_names[name] = files
   }
@@ -53,18 +55,24 @@ fn survey(presets: Bank) -> Intake {
   var sources = Sources()
   for name in presets.names() {
     if companions.has(name) { continue }
-
-    // A preset that can't be read is never matched. Startup reports it when it gets there.
-    sources.add(name, read_or_retry(presets, name) catch _ { continue })
+    sources.add(name, read_if_possible(presets, name) else continue)
   }
 
   found.origins = sources.trace(companions)
   found
 }
 
-// Leaving a name out changes what the others are taken for, so one slip of the disk isn't enough.
-fn read_or_retry(presets: Bank, name: Name) -> Files {
-  presets.read(name) catch io.Error(_) { presets.read(name) }
+// Returns none if the name's own files keep it from being read, which startup reports when it gets
+// there. A failing disk says nothing about them, and leaving the name out could lose a rename.
+fn read_if_possible(presets: Bank, name: Name) -> Files? {
+  presets.read(name) catch e {
+    match e {
+      bank.Trouble(_) => none
+      io.Error(failure) if failure.reason is :denied | :invalid | :is_folder | :link | :not_file =>
+        none
+      io.Error(failure) => fail failure
+    }
+  }
 }
 
 // Returns the preset that startup would leave under this name, and changes no file.
@@ -97,13 +105,12 @@ pub fn look_up(presets: Bank, name: Name) -> Preset? {
 
 // A name that fails doesn't hold up the others.
 pub fn run(presets: Bank) -> Intake {
-  var found = survey(presets)
+  var found = survey(presets) catch e { return Intake { disk_failure: e.unquoted() } }
   for name, origin in found.origins {
     take_in(presets, name, origin) catch e {
-      failure = Failure { name, message: bank.explain(() => fail e) }
-      found.failures[name] = failure
+      found.failures[name] = bank.explain(() => fail e)
       if found.new_names[name].new_companion() is some(companion) {
-        found.failures_by_companion[companion] = failure
+        found.failed_companions[companion] = name
       }
     }
   }
@@ -116,9 +123,16 @@ pub fn run(presets: Bank) -> Intake {
 pub fn open_to_change(folder: Path, name: Name) -> Bank {
   presets = bank.open_to_edit(folder)
   taken = run(presets)
-  for new_name, failure in taken.failures {
+  if taken.disk_failure is some(message) {
+    files = presets.read(name)
+    if files.new_companion() is not none or files.missing_companion() is not none {
+      fail held_up(name, "the new names", message)
+    }
+  }
+
+  for new_name, message in taken.failures {
     if new_name == name or taken.origins.get(new_name) == Origin.renamed(name) {
-      fail failure.holding_up(name)
+      fail held_up(name, new_name, message)
     }
   }
 

@@ -1433,3 +1433,14 @@ test "wherever startup stops, a copy of a preset whose companion is damaged stay
     expect (holdings("pad"), holdings("warm")) == ([pad], [pad])
   })
 }
+
+test "no new name is judged without a preset that the disk failed to read" with scenarios {
+  with_pad(() => {
+    under_old_firmware(["rename pad warm"])
+    faults = "error(Fs.stat_path, 1, failed(other)), error(Fs.read, 1, failed(other))"
+    ended = simulate(replay: faults, () => presets("save pad", lead))
+
+    expect ended.exit_code == 1
+    expect holdings("pad") is none and holdings("warm") == [pad]
+  })
+}

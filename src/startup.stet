@@ -15,6 +15,7 @@ pub fn run(folder: Path) -> Report {
   presets = bank.open_to_edit(folder)
   taken = intake.run(presets)
   var report = Report {}
+  if taken.disk_failure is some(message) { report.failures.push(message) }
   for name in presets.names() {
     visit(presets, name, taken, edit report) catch e {
       report.failures.push(bank.explain(() => fail e))
@@ -26,8 +27,8 @@ pub fn run(folder: Path) -> Report {
 }
 
 fn visit(presets: Bank, name: Name, taken: Intake, edit report: Report) {
-  if taken.failures.get(name) is some(failure) {
-    report.failures.push(failure.message)
+  if taken.failures.get(name) is some(message) {
+    report.failures.push(message)
   } else if taken.origins.get(name) is some(origin) {
     announce(presets, name, taken.new_names[name], origin, edit report)
   } else {
@@ -77,7 +78,7 @@ fn settle(presets: Bank, name: Name, taken: Intake, edit report: Report) {
   }
 
   if found.verdict is not :in_step {
-    if taken.failure_needing(files) is some(failure) { fail failure.holding_up(name) }
+    taken.check_not_needed(name, files)
     presets.save(name, files, found.preset)
   }
 

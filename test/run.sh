@@ -57,6 +57,19 @@ done
 mv away linked/later
 "$PROGRAM" linked load pad | grep -x 'cutoff 2001'
 
+# Names whose files can't be read or saved hold up neither a rename nor a change.
+echo 'cutoff 9001' | "$PROGRAM" odd save pad
+"$PROGRAM" odd old rename pad warm
+mkdir odd/folder.preset
+mkfifo odd/pipe.preset
+ln -s loop.preset odd/loop.preset
+ln -s ../before odd/outside.preset
+ln -s warm.pat odd/z.pat
+cp odd/warm.pat "odd/$(printf '%0250d' 0).pat"
+"$PROGRAM" odd change warm 'noise 5'
+"$PROGRAM" odd load warm | grep -x 'cutoff 9001'
+test ! -e odd/pad.preset
+
 # Startup goes on past a file that's too large to be a preset. These are sparse.
 echo 'cutoff 9001' | "$PROGRAM" crowded save pad
 truncate -s 200G crowded/a.preset crowded/b.pat
