@@ -1444,3 +1444,16 @@ test "no new name is judged without a preset that the disk failed to read" with 
     expect holdings("pad") is none and holdings("warm") == [pad]
   })
 }
+
+test "a full rich file can be renamed, and an inherit that has no room changes nothing"
+    with scenarios {
+  set_time_limit(120s)
+  with_pad(() => {
+    expect output("save source", pad.replace("9001", "9002")) == ""
+    fill_rich_file()
+    full = read_file_bytes("bank/pad.preset")
+    under_old_firmware(["rename pad warm"])
+    expect presets("inherit warm source") == failure(1, "bank/warm.preset: it's too large")
+    expect has_no_files("pad") and read_file_bytes("bank/warm.preset") == full
+  })
+}
