@@ -1,16 +1,13 @@
 # Notes
 
 ## Open questions about the spec
-- Should a new name that can't be taken in, as on a full disk, hold anything up? Rules 9 and 10 need
-  it to, a little. `save`, `change`, `dismiss` and `inherit` fail for that name and for the one that
-  it was renamed from, and for no other. Startup reports, and leaves for next time, a preset that the
-  new name may have come from, if it has edits waiting or no whole companion. Those four commands
-  don't wait like that, so changing the source of a copy that failed can leave it to be imported.
-- When is a rich file one that "can't be read"? When the file is at fault: it's damaged, too large,
-  a broken link, not a file or not permitted. A read that the disk fails may work next time, and
-  guessing would break rules 9 and 10. So while there are new names and the disk fails to read any
-  preset, none is taken in. Those names, and presets whose companion is missing, can't be loaded or
-  changed, and startup leaves edits waiting. The message names the file, which can be moved away.
+- Should `delete` remove files that can't be understood? Rule 6 says no. So it refuses a preset whose
+  rich file can't be read, and keeps a damaged companion as NAME.damaged-N, beside any earlier ones.
+  A damaged companion with no rich file isn't a preset, and is left as it is.
+- Should `delete` wait for a copy that can't be taken in? `save` doesn't, but on a full disk `save`
+  fails too, where `delete` would succeed and cost the copy its precision (rule 1). So it refuses a
+  preset that such a name may have come from, and any preset while the disk fails a read and there
+  are new names. The copy itself can be deleted, but not a rename, whose former name would come back.
 
 ## Rules that must always hold
 1. A control or a route that I didn't touch under the old firmware keeps its full precision and its
@@ -18,17 +15,21 @@
 2. A companion left stale by a crash never overrides my newer sound.
 3. Wherever a save stops, both firmwares load a whole preset: the one from before, or the new one.
 4. An edit that I made under the old firmware is never taken for a crash. It's folded in, or listed
-   as an ambiguous route.
-5. An ambiguous route stays listed, with both of its versions, until I dismiss it.
+   as an ambiguous route, unless I delete its preset.
+5. An ambiguous route stays listed, with both of its versions, until I dismiss it or delete its
+   preset.
 6. A file that the saver can't understand is never destroyed.
 7. A fold never changes my sound without keeping the one that I had, exactly, until eight later
-   folds have changed it too.
+   folds have changed it too, or I delete the preset.
 8. What `earlier` prints is the same before and after any `startup`, `save`, `change` or `dismiss`,
    wherever that stops. No earlier sound is lost or kept twice.
 9. Wherever a command stops, a renamed preset loads under exactly one name, with all that it had.
 10. Taking in new names never changes what `load` or `earlier` prints for any name, wherever it
     stops.
 11. `inherit` never changes what NAME's sound reduces to.
+12. Once `delete` has succeeded, the preset never comes back under either firmware, even after a
+    power cut.
+13. A preset that I later save under that name gets nothing from the deleted one.
 
 ## Other rules that a user would notice
 - The two formats (README.md) are what we assume of the instrument. So is an old firmware that has
@@ -54,8 +55,17 @@
   the order.
 - If taking in a name stops partway, the next startup may report a discarded or an interrupted save
   for it or its former name, and doesn't say "renamed" or "copied" if that had already taken effect.
-- `save`, `change`, `dismiss` and `inherit` take in every new name first, even if they then fail for
-  a missing preset or a mistaken line. No later startup reports those names as new.
+- `save`, `change`, `dismiss`, `inherit` and `delete` take in every new name first, even if they then
+  fail for a missing preset or a mistaken line. No later startup reports those names as new.
+- If a new name can't be taken in, as on a full disk, `save`, `change`, `dismiss` and `inherit` fail
+  for that name and for the one that it was renamed from, and for no other. So changing the source of
+  a copy that failed can leave it to be imported. Startup reports, and leaves for next time, a preset
+  that the new name may have come from, if it has edits waiting or no whole companion.
+- A rich file "can't be read" when the file is at fault: it's damaged, too large, a broken link, not
+  a file or not permitted. A read that the disk fails may work next time. So while there are new
+  names and the disk fails to read any preset, none is taken in. Those names, and presets whose
+  companion is missing, can't be loaded or changed, and startup leaves edits waiting. The message
+  names the file, which can be moved away.
 - `inherit` is a fold of its own, after any that was waiting. It leaves SOURCE's waiting edits
   waiting. If it's run twice, the ambiguous routes that it finds are listed twice.
 - Only a fold that changes the sound makes an earlier sound, whichever command is first to meet the
@@ -98,5 +108,10 @@
 - A name has to leave room for ".pending-a", so on most disks it has at most 245 bytes. A companion
   with a longer one is reported, and isn't imported.
 - A preset's file that's a link to another in the bank can be loaded, but not saved. One that leads
-  out of the bank can't be loaded either. A link doesn't follow a preset that's renamed.
-- To delete a preset, remove both of its files. Its earlier sounds go with it.
+  out of the bank can't be loaded either. A link doesn't follow a preset that's renamed. `delete`
+  removes a link and not what it leads to, and leaves any link to the deleted files broken.
+- A preset that was renamed is deleted by its new name. Its copies are presets of their own, and stay.
+- A `delete` that stops leaves the preset gone, or with all that it had but perhaps its companion,
+  which startup makes again. Running it again finishes the job.
+- `delete` needs no room on the disk. If waiting edits can't be saved, for lack of room or of
+  permission, it goes ahead, and one that then stops may have deleted only those edits.
