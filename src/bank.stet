@@ -183,6 +183,11 @@ fn Bank.perform_move(self, former: Name, name: Name, step: MoveStep) {
   }
 }
 
+// `files` has to be what `read` returned since the bank was opened.
+pub fn Bank.delete(self, name: Name, files: Files) {
+  for step in files.steps_to_delete() { @perform(name, step) }
+}
+
 // Removes the pending file of a save that never took effect.
 pub fn Bank.discard(self, name: Name, files: Files, side: Side) {
   proved require files.abandoned_sides().has(side)
@@ -201,6 +206,8 @@ fn Bank.perform(self, name: Name, step: Step) {
       io.stage(companion_path(@folder, name), companion.encode(), at: @pending_path(name, side))
     :commit(record) => @write_record(name, record)
     :publish(side) => io.rename(@pending_path(name, side), companion_path(@folder, name))
+    :remove_companion => io.remove(companion_path(@folder, name))
+    :remove_record => io.remove(@rich_path(name))
   }
 }
 

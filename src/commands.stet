@@ -112,6 +112,18 @@ fn save_heir(presets: Bank, name: Name, source: Sound) -> Preset {
   heir
 }
 
+// Returns its report, so that the bank isn't locked while that waits for a reader.
+pub fn delete(folder: Path, name: Name) -> Text {
+  presets = intake.open_to_change(folder, name) catch io.Error { reason: :missing, .. } {
+    fail NoPreset { name }  // There's no bank.
+  }
+
+  files = presets.read(name)
+  if files.recover() is none { fail NoPreset { name } }
+  presets.delete(name, files)
+  printf.replace_control_chars("{name}: deleted") + "\n"
+}
+
 fn update<E>(presets: Bank, name: Name, apply: fn(edit Preset) fails E) {
   files = presets.read(name)
   var found = files.recover() else fail NoPreset { name }

@@ -37,6 +37,8 @@ fn Run.apply(edit self, step: Step) {
       files.has_pending[Int(side)] = false
       files.companion = replace(edit staged[Int(side)], :missing)
     }
+    :remove_companion => files.companion = :missing
+    :remove_record => files.record = none
   }
 }
 

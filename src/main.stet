@@ -25,6 +25,7 @@ type Command =
   | change(name: Name, lines: Lines)   // change controls or routes, as in "cutoff 9001"
   | dismiss(name: Name)                // stop listing a preset's ambiguous routes
   | inherit(name: Name, source: Name)  // give an edited copy the precision of its source
+  | delete(name: Name)                 // delete a preset for both firmwares
   | old(OldCommand)                    // act as the old firmware would
 
 type OldCommand =
@@ -37,8 +38,8 @@ type Lines = List<Text> where it.size > 0
 
 Options is cli.Cli { bank as "BANK", command as "COMMAND" }
 
-// A preset's files change only by the steps of a save, a move or a discard, apart from the
-// stand-in's edits.
+// A preset's files change only by the steps of a save, a move, a discard or a delete, apart from
+// the stand-in's edits.
 claim never uses files except [
   files.read,
   io.lock,
@@ -47,6 +48,7 @@ claim never uses files except [
   bank.Bank.save,
   bank.Bank.move,
   bank.Bank.discard,
+  bank.Bank.delete,
   bank.Bank.remove_temporary_files,
   old_firmware.change,
   old_firmware.duplicate,
@@ -97,6 +99,7 @@ fn run(folder: Path, command: Command) -> u8 {
     :change(name, lines) => commands.change(folder, name, lines)
     :dismiss(name) => commands.dismiss(folder, name)
     :inherit(name, source) => io.write_stdout(commands.inherit(folder, name, source))
+    :delete(name) => io.write_stdout(commands.delete(folder, name))
     :old(:load(name)) => io.write_stdout(old_firmware.load(folder, name))
     :old(:change(name, lines)) => old_firmware.change(folder, name, lines)
     :old(:copy(from, to)) => old_firmware.duplicate(folder, from, to)

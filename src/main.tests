@@ -1457,3 +1457,126 @@ test "a full rich file can be renamed, and an inherit that has no room changes n
     expect has_no_files("pad") and read_file_bytes("bank/warm.preset") == full
   })
 }
+
+fn deleted(name: Str) -> CommandResult { CommandResult { stdout: "{name}: deleted\n" } }
+fn no_preset(name: Str) -> CommandResult { failure(1, "there's no whole preset named {name}") }
+
+fn expect_gone(name: Str) {
+  for verb in ["load", "earlier", "old load"] { expect presets("{verb} {name}") == no_preset(name) }
+  expect has_no_files(name)
+}
+
+test "a preset is deleted for both firmwares, with the edits that were waiting" with scenarios {
+  scenarios.run(main, autostart: false, () => {
+    sound = "cutoff 9001 slew=40\nroute 1 lfo pitch 301 via=wheel\nroute 9 pedal drive 777\n"
+    expect (output("save pad", sound), output("save lead", "drive 5005\n")) == ("", "")
+    under_old_firmware(["change pad 'cutoff 100'"])
+    expect presets("delete pad") == deleted("pad")
+    expect_gone("pad")
+    expect presets("startup") == CommandResult { stdout: "lead: in step\n" }
+    expect presets("delete pad") == no_preset("pad")
+
+    expect presets("delete lead") == deleted("lead")
+    expect presets("startup") == CommandResult {}
+  })
+}
+
+test "delete takes one name, of a preset that's there" with scenarios {
+  with_pad(() => {
+    for names in ["", "../pad", "a/b", ".pad", "''", "pad pad"] {
+      ended = presets("delete {names}")
+      expect (ended.exit_code, ended.stdout) == (2, "")
+    }
+
+    write_file("bank/bass.pending-a", "PA")
+    expect presets("delete bass") == no_preset("bass")
+    expect run_command("nowhere delete pad") == no_preset("pad")
+    expect holdings("pad") == [pad]
+  })
+}
+
+// The states that `pad` may be in when it's deleted.
+type Condition = in_step | edited | stale | stale_and_edited | abandoned | lost | torn | just_made
+
+// Unless it's just made, `pad` also gets an ambiguous route and an earlier sound.
+fn put_pad_in(condition: Condition) {
+  rewire_pad()
+  expect output("change pad 'drive 5'") == ""  // This makes the next save's pending file side b.
+  if condition is :stale | :stale_and_edited { interrupt_save_of(lead) }
+  match condition {
+    :in_step | :stale => {}
+    :edited | :stale_and_edited =>
+      under_old_firmware(["change pad 'noise 10' 'route 2 pedal volume 5'"])
+    :abandoned => write_file("bank/pad.pending-b", "PA")
+    :lost => remove_file("bank/pad.pat")
+    :torn => write_file("bank/pad.pat", "torn")
+    :just_made => remove_file("bank/pad.preset")
+  }
+}
+
+test "a deleted preset stays gone after a power cut, and leaves nothing to its name's next one"
+    with scenarios {
+  with_pad(() => {
+    put_pad_in(each(Condition.all))
+    ended = presets("delete pad")
+    expect (ended.exit_code, ended.stdout) == (0, "pad: deleted\n")
+    power_loss()
+    expect_gone("pad")
+
+    match each("startup", "save", "old") {
+      "startup" => expect presets("startup") == CommandResult {} and has_no_files("pad")
+      "save" => expect output("save pad", "volume 5") == "" and holdings("pad") == ["volume 5"]
+      else => {
+        under_old_firmware(["change pad 'cutoff 70' 'resonance 23' 'route 1 lfo shape 2'"])
+        expect output("startup") == "pad: made under the old firmware"
+        expect holdings("pad") == [coarse_pad.replace("pitch", "shape")]
+      }
+    }
+  })
+}
+
+test "delete keeps a damaged companion, and any that were kept before" with scenarios {
+  with_pad(() => {
+    write_file("bank/pad.damaged-1", "an earlier one")
+    write_file("bank/pad.pat", "PAT1 torn")
+    expect presets("delete pad") == CommandResult {
+      stdout: "pad: deleted\n",
+      stderr: "presets: a damaged companion was kept as pad.damaged-2\n",
+    }
+
+    expect kept_companions() == ["an earlier one", "PAT1 torn"]
+  })
+}
+
+test "delete leaves an unreadable rich file alone, and a damaged companion that has none"
+    with scenarios {
+  with_pad(() => {
+    write_file("bank/pad.preset", "PRE3")
+    write_file("bank/torn.pat", "PAT1")
+    files = ["pad", "torn"].map(files_of)
+    expect presets("delete pad") == failure(
+      1,
+      "pad.preset is damaged or from a later firmware. Move it away to use the companion",
+    )
+    expect presets("delete torn") == no_preset("torn")
+    expect ["pad", "torn"].map(files_of) == files
+  })
+}
+
+test "a renamed preset is deleted by its new name, and copies outlive their source" with scenarios {
+  with_pad(() => {
+    leave_new_names()
+    if each(false, true) {
+      expect presets("delete pad") == no_preset("pad")
+      expect_new_names()
+    }
+
+    for name in each(["warm", "lead"], ["lead", "warm"]) {
+      expect presets("delete {name}") == deleted(name)
+    }
+
+    expect output("startup") == "solo: in step\nwarm-2: in step"
+    for name in ["pad", "warm", "lead"] { expect_gone(name) }
+    expect (holdings("warm-2"), holdings("solo")) == ([rewired_pad], [lead])
+  })
+}

@@ -169,6 +169,8 @@ pub type Step =
   | stage(Side, Patch)  // Write the pending file.
   | commit(Record)      // Replace the rich file. This is when the save takes effect.
   | publish(Side)       // Rename the pending file over the companion.
+  | remove_companion
+  | remove_record
 
 pub fn Files.steps_to_save(self, saved: Preset) -> List<Step> {
   side = @record?.side.other() else :a
@@ -183,6 +185,18 @@ pub fn Files.steps_to_save(self, saved: Preset) -> List<Step> {
   // A damaged companion may hold part of an edit, so it's kept.
   if @companion is :damaged { steps.insert(0, :set_aside) }
   steps
+}
+
+// The rich file goes last, since a companion that outlived it would be imported.
+pub fn Files.steps_to_delete(self) -> List<Step> {
+  companion_step: Step = if @companion is :damaged { :set_aside } else { :remove_companion }
+
+  // Without its pending file, a stale companion would look like an edit.
+  if @is_interrupted() {
+    return [companion_step, :clear(:a), :clear(:b), :remove_record]
+  }
+
+  [:clear(:a), :clear(:b), companion_step, :remove_record]
 }
 
 // A renamed preset's files go to its new name by these steps, each durable before the next.
