@@ -118,10 +118,20 @@ pub fn delete(folder: Path, name: Name) -> Text {
     fail NoPreset { name }  // There's no bank.
   }
 
+  save_waiting_edits(presets, name)
   files = presets.read(name)
   if files.recover() is none { fail NoPreset { name } }
   presets.delete(name, files)
   printf.replace_control_chars("{name}: deleted") + "\n"
+}
+
+// A delete that stops may have removed only the companion, which is all that holds these edits.
+fn save_waiting_edits(presets: Bank, name: Name) {
+  files = presets.read(name)
+  folded = files.unsaved_fold() else return
+
+  // A preset that can't be saved can still be deleted, which may be how the musician makes room.
+  presets.save(name, files, folded) catch io.Error { reason: :full | :too_large | :denied, .. } {}
 }
 
 fn update<E>(presets: Bank, name: Name, apply: fn(edit Preset) fails E) {

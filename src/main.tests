@@ -1580,3 +1580,76 @@ test "a renamed preset is deleted by its new name, and copies outlive their sour
     expect (holdings("warm-2"), holdings("solo")) == ([rewired_pad], [lead])
   })
 }
+
+test "wherever delete stops, the preset has all that it had or is gone, and a second run finishes"
+    with scenarios {
+  set_time_limit(240s)
+  with_pad(() => {
+    condition = each(Condition.all)
+    put_pad_in(condition)
+    (had, companion) = (holdings("pad"), presets("old load pad"))
+    ended = simulate(() => presets("delete pad"))
+
+    power_loss()
+    is_gone = holdings("pad") is none
+    if ended.exit_code == 0 { expect is_gone }
+    if not is_gone {
+      expect holdings("pad") == had
+
+      // Saving the edits to a stale companion also brings that up to date.
+      if not [companion, no_preset("pad")].has(presets("old load pad")) {
+        expect condition is :stale_and_edited
+        expect output("old load pad") == "noise 10\n{reduced_lead}\nroute 2 pedal volume 5"
+      }
+
+      expect presets("delete pad").exit_code == 0
+    }
+
+    expect_gone("pad")
+    expect presets("startup") == CommandResult {}
+    if condition is :torn { expect kept_companions() == ["torn"] }
+  })
+}
+
+test "wherever the delete of a renamed preset stops, its former name doesn't come back"
+    with scenarios {
+  set_time_limit(120s)
+  with_pad(() => {
+    rewire_pad()
+    had = holdings("pad")
+    under_old_firmware(["rename pad warm"])
+    ended = simulate(() => presets("delete warm"))
+
+    power_loss()
+    _ = output("startup")
+    expect_gone("pad")
+    if holdings("warm") is none {
+      expect_gone("warm")
+    } else {
+      expect holdings("warm") == had and ended.exit_code != 0
+    }
+  })
+}
+
+test "a preset whose waiting edits there's no room for can be deleted" with scenarios {
+  set_time_limit(120s)
+  with_pad(() => {
+    under_old_firmware(["change pad 'noise 10'"])
+    if each(false, true) { fill_rich_file() } else { set_disk_fault(:full) }
+    expect presets("delete pad") == deleted("pad")
+    expect_gone("pad")
+  })
+}
+
+test "a delete and another command at once act as if one ran after the other" with scenarios {
+  set_time_limit(120s)
+  with_pad(() => {
+    under_old_firmware(["copy pad warm", "change pad 'noise 10'"])
+    other = each("delete pad", "startup", "change pad 'drive 5'", "inherit warm pad", "load pad")
+    check_concurrent("bank delete pad", "bank {other}", reads: [
+      "bank load pad",
+      "bank old load pad",
+      "bank load warm",
+    ])
+  })
+}

@@ -82,6 +82,12 @@ pub table Verdict  | explanation: Str {
 
 pub data Recovery { verdict: Verdict, preset: Preset }
 
+// Returns the preset with its waiting edits folded in, if it has any that the rich file lacks.
+pub fn Files.unsaved_fold(self) -> Preset? {
+  (record, found) = (try @record, try @recover())
+  if found.preset == record.preset { none } else { found.preset }
+}
+
 // Returns the preset that the new firmware loads, and why, or none if there's no preset.
 pub fn Files.recover(self) -> Recovery? {
   claim (result is none) == (@record is none and @companion is not :whole(_))
