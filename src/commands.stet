@@ -114,7 +114,7 @@ fn save_heir(presets: Bank, name: Name, source: Sound) -> Preset {
 
 // Returns its report, so that the bank isn't locked while that waits for a reader.
 pub fn delete(folder: Path, name: Name) -> Text {
-  presets = intake.open_to_change(folder, name) catch io.Error { reason: :missing, .. } {
+  presets = intake.open_to_delete(folder, name) catch io.Error { reason: :missing, .. } {
     fail NoPreset { name }  // There's no bank.
   }
 

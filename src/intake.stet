@@ -139,6 +139,33 @@ pub fn open_to_change(folder: Path, name: Name) -> Bank {
   presets
 }
 
+// Opens a bank to delete one preset, and takes in every new name. Unlike a save, a delete succeeds
+// on a full disk, so it waits for any name that failed and may have come from this preset.
+pub fn open_to_delete(folder: Path, name: Name) -> Bank {
+  presets = bank.open_to_edit(folder)
+  taken = run(presets)
+  if taken.disk_failure is some(message) { fail held_up(name, "the new names", message) }
+
+  for new_name, message in taken.failures {
+    has_to_wait = if new_name == name {
+      taken.origins[name] is :renamed(_)  // Its former name would come back.
+    } else {
+      may_be_source(presets.read(name), taken.new_names[new_name])
+    }
+
+    if has_to_wait { fail held_up(name, new_name, message) }
+  }
+
+  presets
+}
+
+fn may_be_source(files: Files, new_files: Files) -> Bool {
+  record = files.record else return false
+  [files.given(), record.preset.sound.reduced(), files.recover()?.preset.sound.reduced()].has(
+    new_files.new_companion()
+  )
+}
+
 fn take_in(presets: Bank, name: Name, origin: Origin) {
   // A copy or an import replaces no rich file, and leaves the old firmware the companion that it
   // had.

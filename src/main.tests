@@ -1376,8 +1376,25 @@ type Shuffle =
   | turn(Place, Pair)
   | save(Place, Pair, Pair, Syncs?)  // The second number is lost in the companion.
   | startup(Syncs?)
+  | delete(Place, Syncs?)
 
 type Shuffles = List<Shuffle> where it.size <= 10
+
+// No other name changes, and this one has all that it had or is gone.
+fn try_deleting(place: Place, syncs: Syncs?) {
+  var expected = Place.all.map(other => holdings(other.name))
+  if expected[Int(place)] is none {
+    expect presets("delete {place.name}") == no_preset(place.name)
+  } else {
+    ended = stopping_after(syncs, "delete {place.name}")
+    if ended.exit_code == 0 or holdings(place.name) is none {
+      expect_gone(place.name)
+      expected[Int(place)] = none
+    }
+  }
+
+  expect Place.all.map(other => holdings(other.name)) == expected
+}
 
 test "through any history of renames and copies, startup changes nothing that loads" (
   shuffles: Shuffles,
@@ -1404,6 +1421,7 @@ test "through any history of renames and copies, startup changes nothing that lo
           _ = stopping_after(syncs, "startup")
           expect Place.all.map(place => holdings(place.name)) == before
         }
+        :delete(place, syncs) => try_deleting(place, syncs)
       }
     }
 
@@ -1651,5 +1669,45 @@ test "a delete and another command at once act as if one ran after the other" wi
       "bank old load pad",
       "bank load warm",
     ])
+  })
+}
+
+test "a new name that fails holds up the delete of its source, or of either name of a rename"
+    with scenarios {
+  with_pad(() => {
+    leave_new_names()
+    (solo, warm) = (obstruct("solo"), obstruct("warm"))
+    waiting = [("lead", "solo", solo), ("pad", "warm", warm), ("warm", "warm", warm)]
+    for (name, failed, reason) in waiting {
+      expect presets("delete {name}")
+        == failure(1, "{name} is left as it is, since {failed} couldn't be taken in: {reason}")
+    }
+
+    expect output("save bass", "drive 5") == ""
+    expect presets("delete bass") == deleted("bass")
+    expect_new_names()
+  })
+}
+
+test "on a full disk, a copy that was just made can be deleted, and only then its source"
+    with scenarios {
+  with_pad(() => {
+    under_old_firmware(["change pad 'noise 10'", "copy pad warm"])
+    set_disk_fault(:full)
+    expect presets("delete pad").exit_code == 1
+    expect (output("load pad"), output("load warm")) == (noisy_pad(10), noisy_pad(10))
+    for name in ["warm", "pad"] { expect presets("delete {name}") == deleted(name) }
+    expect presets("startup") == CommandResult {}
+  })
+}
+
+test "wherever delete stops, a copy of that preset loads the same" with scenarios {
+  set_time_limit(120s)
+  with_pad(() => {
+    rewire_pad()
+    under_old_firmware(["copy pad warm"])
+    _ = simulate(() => presets("delete pad"))
+
+    expect holdings("warm") == [rewired_pad]
   })
 }
