@@ -185,6 +185,19 @@ fn Bank.perform_move(self, former: Name, name: Name, step: MoveStep) {
 
 // `files` has to be what `read` returned since the bank was opened.
 pub fn Bank.delete(self, name: Name, files: Files) {
+  claim never uses files except [Bank.perform]
+
+  // Like a save, it takes just the model's steps, in order, and stops if one fails.
+  claim before Bank.perform(_, performed_on, step) {
+    performed_on == name
+      and files.steps_to_delete().get(Bank.perform.calls.size) == step
+      and Bank.perform never failed
+  }
+
+  claim if succeeds {
+    Bank.perform.calls.size == files.steps_to_delete().size and Bank.perform never failed
+  }
+
   for step in files.steps_to_delete() { @perform(name, step) }
 }
 

@@ -127,6 +127,10 @@ pub fn delete(folder: Path, name: Name) -> Text {
 
 // A delete that stops may have removed only the companion, which is all that holds these edits.
 fn save_waiting_edits(presets: Bank, name: Name) {
+  claim before bank.Bank.save(_, saved_name, files, saved) {
+    saved_name == name and saved == files.recover()?.preset
+  }
+
   files = presets.read(name)
   folded = files.unsaved_fold() else return
 

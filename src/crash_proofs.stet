@@ -1,5 +1,5 @@
-// Proofs about a save or a startup that stops after any of its steps, on a model of the disk. They
-// start from any files at all, so they also cover a crash during the recovery from another.
+// Proofs about a save, a startup or a delete that stops after any step, on a model of the disk.
+// They start from any files at all, so they also cover a crash during the recovery from another.
 import ./patch { Patch }
 import ./preset { Preset }
 import ./recovery { Companion, Files, MoveStep, Side, Step }
@@ -246,4 +246,50 @@ pub proof fn stopped_copy_is_new_or_whole(before: Model, saved: Preset, done: St
   claim after.record is none or after.recover()?.preset == saved
 
   stale_companion_never_wins(before, saved, done)
+}
+
+const max_delete_steps = 4
+
+pub type DeleteStepsDone = Int where 0 <= it <= max_delete_steps
+
+fn stopped_delete(before: Model, done: DeleteStepsDone) -> Run {
+  steps = before.files.steps_to_delete()
+  var run = Run { disk: before, is_finished: done >= steps.size }
+  for at in 0..max_delete_steps {
+    if at < done and at < steps.size { run.apply(steps[at]) }
+  }
+
+  run
+}
+
+// The name's files are as if it had never been used, so nothing can come back or be handed on.
+pub proof fn finished_delete_leaves_nothing(before: Model) {
+  spec run = stopped_delete(before, max_delete_steps)
+  claim run.is_finished and run.disk.files == Files {}
+}
+
+// What's left is never a coarse import, or a sound that a stale companion has overridden.
+pub proof fn stopped_delete_leaves_all_or_nothing(before: Model, done: DeleteStepsDone) {
+  spec after = stopped_delete(before, done).disk.files
+  claim after.companion == before.files.companion or after.companion is :missing
+  claim if after.recover() is some(left) {
+    left.preset == before.files.recover()?.preset
+      or (before.files.unsaved_fold() is not none and left.preset == before.files.record?.preset)
+  } else {
+    after.companion is not :whole(_)
+  }
+}
+
+// So once the waiting edits are saved, a delete that stops loses nothing.
+pub proof fn finished_save_leaves_no_unsaved_fold(before: Model, saved: Preset) {
+  claim stopped_save(before, saved, max_steps).disk.files.unsaved_fold() is none
+
+  stale_companion_never_wins(before, saved, max_steps)
+}
+
+pub proof fn delete_keeps_a_damaged_companion(before: Model, done: DeleteStepsDone) {
+  require before.files.companion is :damaged
+
+  spec run = stopped_delete(before, done)
+  claim run.disk.files.companion is :damaged or run.set_aside is :damaged
 }

@@ -64,6 +64,8 @@ claim before bank.Bank.move(_, former, moved, name, files) {
 
 claim before bank.Bank.discard(_, name, files, _) { last bank.Bank.read(_, name) returned files }
 
+claim before bank.Bank.delete(_, name, files) { last bank.Bank.read(_, name) returned files }
+
 // No file in a bank can use up the memory, and so keep startup from the other presets.
 claim before io.read(_, max_bytes) { max_bytes <= 16 * 1024 * 1024 }
 
@@ -88,6 +90,10 @@ fn run(folder: Path, command: Command) -> u8 {
       or saved.ambiguities == (files.recover()?.preset.ambiguities else [])
       or (command is :inherit(heir, _) and heir == name and is_inherited(files, saved))
   }
+
+  // Only `delete` deletes a preset, and only the one that it names. It succeeds only once it has.
+  claim before bank.Bank.delete(_, name, _) { command == :delete(name) }
+  claim if succeeds and command is :delete(name) { bank.Bank.delete(_, name, _) returned _ }
 
   if repeats_a_name(command) { return complain(2, "the two names are the same") }
 

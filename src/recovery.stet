@@ -84,6 +84,9 @@ pub data Recovery { verdict: Verdict, preset: Preset }
 
 // Returns the preset with its waiting edits folded in, if it has any that the rich file lacks.
 pub fn Files.unsaved_fold(self) -> Preset? {
+  claim if @record is some(record) { (result else record.preset) == @recover()?.preset }
+  claim result is none or result != @record?.preset
+
   (record, found) = (try @record, try @recover())
   if found.preset == record.preset { none } else { found.preset }
 }
