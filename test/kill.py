@@ -140,3 +140,38 @@ for is_stale, command in itertools.product([False, True], [["startup"], ["save",
             shutil.rmtree(bank)
             if not was_killed:
                 break
+
+# A preset with an earlier sound, a listed route and a copy is deleted, perhaps stale or edited.
+INTERRUPTED = "a save was interrupted, and the newer sound stands"
+for is_stale, is_edited in itertools.product([False, True], repeat=2):
+    seen = set()
+    for call in [*CALLS, "/^unlink"]:
+        for count in itertools.count(1):
+            presets("bank", "save", "pad", sound=f"{SOUND}\n{ROUTE}")
+            presets("bank", "old", "change", "pad", "route 1 lfo shape 2")
+            stale = (bank / "pad.pat").read_bytes()
+            presets("bank", "change", "pad", "cutoff 2001")
+            presets("bank", "old", "copy", "pad", "x")
+            if is_stale:
+                (bank / "pad.pat").rename(bank / "pad.pending-b")
+                (bank / "pad.pat").write_bytes(stale)
+            if is_edited:
+                presets("bank", "old", "change", "pad", "noise 10")
+
+            had, copy = holdings("pad"), holdings("x")
+            was_killed = is_killed(call, count, "bank", "delete", "pad")
+            seen.add(((bank / "pad.pat").exists(), (bank / "pad.preset").exists()))
+            if (bank / "pad.preset").exists():
+                assert was_killed and (holdings("pad"), holdings("x")) == (had, copy), (call, count)
+                assert presets("bank", "delete", "pad") == ["pad: deleted"]
+
+            # The kill may have come while the copy was being taken in.
+            verdict = INTERRUPTED if (bank / "x.pending-a").exists() else "in step"
+            assert presets("bank", "startup") == [f"x: {verdict}"], (call, count)
+            assert sorted(os.listdir(bank)) == ["x.pat", "x.preset"], (call, count)
+            assert holdings("x") == copy, (call, count)
+            shutil.rmtree(bank)
+            if not was_killed:
+                break
+
+    assert seen == {(True, True), (False, True), (False, False)}, seen

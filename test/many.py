@@ -37,3 +37,10 @@ report, renaming = startup(bank)
 assert report == [f"q{n:04}: renamed from p{n:04} under the old firmware" for n in range(COUNT)]
 assert len(os.listdir(bank)) == 2 * COUNT
 assert renaming < 2 * importing + 1, (renaming, importing)
+
+# A delete takes in every new name first, and removes just the one preset.
+for number in range(COUNT):
+    (bank / f"q{number:04}.pat").rename(bank / f"r{number:04}.pat")
+
+assert subprocess.check_output([os.environ["PROGRAM"], bank, "delete", "r0000"]) == b"r0000: deleted\n"
+assert startup(bank)[0] == [f"r{number:04}: in step" for number in range(1, COUNT)]

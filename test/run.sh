@@ -79,3 +79,23 @@ rm crowded/a.preset crowded/b.pat
 test "$code" = 1
 test "$(cat report)" = 'pad: in step'
 test "$(grep -c -e 'a.preset is damaged' -e 'b.pat is damaged' complaints)" = 2
+
+# Deleting a preset whose files are links leaves what they lead to, even with an edit waiting.
+echo 'cutoff 9001' | "$PROGRAM" aliased save pad
+"$PROGRAM" aliased old change pad 'noise 10'
+cat aliased/pad.* >target
+ln -s pad.preset aliased/alias.preset
+ln -s pad.pat aliased/alias.pat
+test "$("$PROGRAM" aliased delete alias)" = 'alias: deleted'
+cat aliased/* | cmp - target
+
+# The folder outlasts its last preset, and a delete makes none.
+test "$("$PROGRAM" aliased delete pad)" = 'pad: deleted'
+"$PROGRAM" aliased startup >report
+test ! -s report
+rmdir aliased
+code=0
+"$PROGRAM" aliased delete pad 2>complaints || code=$?
+test "$code" = 1
+grep 'named pad' complaints
+test ! -e aliased
