@@ -112,6 +112,6 @@
   removes a link and not what it leads to, and leaves any link to the deleted files broken.
 - A preset that was renamed is deleted by its new name. Its copies are presets of their own, and stay.
 - A `delete` that stops leaves the preset gone, or with all that it had but perhaps its companion,
-  which startup makes again. Running it again finishes the job.
+  which then counts as deleted under the old firmware. Running it again finishes the job.
 - `delete` needs no room on the disk. If waiting edits can't be saved, for lack of room or of
   permission, it goes ahead, and one that then stops may have deleted only those edits.

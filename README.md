@@ -27,11 +27,14 @@ Build it on Linux with `stet build`, and put tmp/main on your PATH as `presets`.
 | `change NAME LINE…` | Changes controls or routes. To get a route back, pass its "set aside" line |
 | `dismiss NAME` | Prints the preset's ambiguous routes, and stops listing them |
 | `inherit NAME SOURCE` | Gives a copy that you edited under the old firmware the precision and hidden settings of its source |
+| `delete NAME` | Deletes the preset for both firmwares, with its earlier sounds, ambiguous routes and waiting edits. It doesn't ask first, and can't be undone |
 | `old load NAME`, `old change NAME LINE…` | Stands in for the old firmware, for trying a downgrade |
 | `old copy FROM TO`, `old rename FROM TO` | The same. These copy or rename only the companion, and replace any of TO's |
 
-It exits with 1 if a preset can't be read or saved, or has fewer than N earlier sounds, and with 2
-for a mistake in what you typed, such as giving the same name twice.
+It exits with 1 if a preset isn't there, can't be read, saved or deleted, or has fewer than N earlier
+sounds, and with 2 for a mistake in what you typed, such as giving the same name twice.
+
+Deleting a companion under the old firmware doesn't delete the preset, and `startup` makes it again.
 
 ## Renames and copies
 
@@ -49,8 +52,8 @@ with no rich file. The first of these rules that fits takes it in, with all rena
 
 **These rules go by contents alone,** so an identical patch made by hand is taken for a copy or a
 rename. A rich file that can't be read is never matched, and a name that has a rich file is folded
-as usual, even if another patch was copied over it. `save`, `change`, `dismiss` and `inherit` first
-take in every new name, silently.
+as usual, even if another patch was copied over it. `save`, `change`, `dismiss`, `inherit` and
+`delete` first take in every new name, silently.
 
 The source of a copy that you edited is never guessed. Name it, and the differences are folded into
 its sound. If that changes the copy's sound, the one that it had is its newest earlier sound.
@@ -114,6 +117,9 @@ FAT's aren't.
 A renamed preset moves by one rename of its rich file, once the new name has a pending file if, and
 only if, its companion is stale.
 
+A delete saves any waiting edits if it can, then removes the companion and the pending files, and
+the rich file last. So one that stops leaves the whole preset or none, and can be run again.
+
 Routes are followed by their source and target, so they can change slots. An edit is listed as
 ambiguous if a route may have been rewired, could be any of several with the same ends, doubles a
 route that the old firmware couldn't see, or conflicts with an interrupted save. If that save may
@@ -168,11 +174,17 @@ files, including those that an earlier crash left (src/crash_proofs.stet):
   that finishes leaves it in step, and the former name with no files.
 - Wherever a copy or an import stops, its companion is unchanged, and it's still a new name or has
   the whole sound that it was to get.
+- A delete that finishes leaves the name no rich file, companion or pending file, so there's nothing
+  to come back or to reach a later preset. A damaged companion is set aside, wherever it stops.
+- Wherever a delete's removals stop, neither firmware has the preset, or it has all that it had
+  apart from its companion, and from any waiting edits that weren't saved first.
 
 Proved of the commands:
 - They change a preset's files only by the model's steps, planned from what they've just read. A
-  save or a move takes its steps in order, stops at the first that fails, and succeeds only after
-  the last. The `old` commands and the removal of hidden temporary files are outside this.
+  save, a move or a delete takes its steps in order, stops at the first that fails, and succeeds only
+  after the last. The `old` commands and the removal of hidden temporary files are outside this.
+- Only `delete` takes a delete's steps, only for the name that it's given, and it succeeds only if
+  they did.
 - A preset moves only to a new name whose companion is the one that it's missing. Taking in a copy
   or an import replaces no rich file, and keeps the companion. That's checked on every call.
 - They take a rich file or a companion for missing only if nothing has its name.
@@ -194,6 +206,9 @@ Only tested:
 - That each new name gets the first rule that fits, which is compared with a slow model. That taking
   in new names, wherever it stops, changes nothing that `load` or `earlier` prints for any name.
   That `inherit` leaves its source alone. test/many.py starts 5,000 renamed presets.
+- That a delete outlasts a power cut, saves waiting edits first, works on a full disk, and changes
+  nothing that another name loads, and that a renamed preset's former name doesn't come back. The
+  simulated machine and test/kill.py stop it at each step.
 - That a damaged file or a later firmware's is recognized as such, and that a rich file from the
   first release still loads.
 - That startup gets to every preset, and that `save` and `change` store what you typed.
