@@ -132,7 +132,7 @@ Proved, for every sound and every edit:
   that it only moved is kept whole or listed whole.
 - A control that it turned gets the new value, and keeps its hidden settings.
 - Each edit to a route is folded in or listed with both versions, and folding removes nothing from
-  that list. A route never changes if the old firmware had a stale one in its slot.
+  that list. A slot never changes if a stale companion showed something else in it.
 - A rich preset whose companion is missing or damaged is unchanged. An imported patch becomes a
   sound that reduces to just that patch, and so does a copy.
 - If a fold changes the sound, the one that it had becomes the newest earlier sound, in every bit,
@@ -174,17 +174,21 @@ files, including those that an earlier crash left (src/crash_proofs.stet):
   that finishes leaves it in step, and the former name with no files.
 - Wherever a copy or an import stops, its companion is unchanged, and it's still a new name or has
   the whole sound that it was to get.
-- A delete that finishes leaves the name no rich file, companion or pending file, so there's nothing
-  to come back or to reach a later preset. A damaged companion is set aside, wherever it stops.
-- Wherever a delete's removals stop, neither firmware has the preset, or it has all that it had
-  apart from its companion, and from any waiting edits that weren't saved first.
+- A delete that finishes leaves that name no rich file, companion or pending file, so none of them
+  can come back or reach a later preset.
+- Wherever a delete stops, the preset is gone for both firmwares, or its rich file still has all
+  that it had. The companion may be gone, along with any waiting edits that weren't saved first. A
+  damaged companion is still in place or has been set aside.
+
+The model gives each name files of its own, so none of this is proved of a preset whose files are
+links to another's. Through such a link, a stale companion can override the newer sound (REVIEWS.md).
 
 Proved of the commands:
 - They change a preset's files only by the model's steps, planned from what they've just read. A
   save, a move or a delete takes its steps in order, stops at the first that fails, and succeeds only
   after the last. The `old` commands and the removal of hidden temporary files are outside this.
-- Only `delete` takes a delete's steps, only for the name that it's given, and it succeeds only if
-  they did.
+- Only `delete` deletes a preset, only under the name that it's given, and it succeeds only once
+  that's done. If the name is taken for a rename, the preset that moved there is the one deleted.
 - A preset moves only to a new name whose companion is the one that it's missing. Taking in a copy
   or an import replaces no rich file, and keeps the companion. That's checked on every call.
 - They take a rich file or a companion for missing only if nothing has its name.
@@ -192,23 +196,27 @@ Proved of the commands:
   keeps the sound, and has printed the list by then. Apart from new names, startup saves just the
   preset that it recovered, and `load` changes no file.
 - Every save stores the earlier sounds just as the fold left them, or as `inherit`'s own fold then
-  did. `earlier` changes no file, and picks the Nth of them whenever there are that many. Finding
-  them for a new name is only tested.
+  did. `earlier` changes no file, and picks the Nth of those that it finds, if there are that many.
 - No rich file of more than 16 MiB is saved. That's checked on every save.
 
 Only tested:
-- That the real file calls do what the model says, which includes finding a free name for a damaged
-  companion, and the lock. The tests kill the program, cut the power and fail the disk during saves,
-  startups, dismissals, moves and inherits on a simulated machine. They also run drawn histories of
-  stopped commands and old edits, and commands two at a time. test/kill.py kills the built program
-  at each write, sync and rename of a save, of each command that meets an edit, of a first save over
-  a damaged companion, and of taking in a rename and its copies.
+- That the real file calls do what the model says, which includes noticing a pending file, finding a
+  free name for a damaged companion, and the lock. The tests kill the program, cut the power and
+  fail the disk during saves, startups, dismissals, moves and inherits on a simulated machine. They
+  also run drawn histories of stopped commands and old edits, and commands two at a time.
+  test/kill.py kills the built program at each write, sync and rename of a save, of each command
+  that meets an edit, of a first save over a damaged companion, and of taking in a rename and its
+  copies.
+- That `load` prints the sound that the files hold. That `load` and `earlier` find the right preset
+  for a new name, or for a name whose companion is missing.
 - That each new name gets the first rule that fits, which is compared with a slow model. That taking
   in new names, wherever it stops, changes nothing that `load` or `earlier` prints for any name.
   That `inherit` leaves its source alone. test/many.py starts 5,000 renamed presets.
-- That a delete outlasts a power cut, saves waiting edits first, works on a full disk, and changes
-  nothing that another name loads, and that a renamed preset's former name doesn't come back. The
-  simulated machine and test/kill.py stop it at each step.
+- Which presets `delete` accepts and refuses. That a delete outlasts a power cut, saves waiting
+  edits first, works on a full disk, and changes nothing that another name loads. The simulated
+  machine and test/kill.py stop it at each step.
+- That a renamed preset's former name doesn't come back after a delete. It does come back if the
+  rename wasn't recognized, as when the old firmware edited the preset too.
 - That a damaged file or a later firmware's is recognized as such, and that a rich file from the
   first release still loads.
 - That startup gets to every preset, and that `save` and `change` store what you typed.
