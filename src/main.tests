@@ -1,4 +1,5 @@
 // These tests run the real main on a simulated machine.
+import file_details
 import server/scenarios {
   CommandResult, check_all_or_nothing, check_concurrent, power_loss, read_file, read_file_bytes,
   remove_file, run_command, set_disk_fault, write_file,
@@ -1709,5 +1710,32 @@ test "wherever delete stops, a copy of that preset loads the same" with scenario
     _ = simulate(() => presets("delete pad"))
 
     expect holdings("warm") == [rewired_pad]
+  })
+}
+
+fn link(file: Str, target: Path) { file_details.make_symlink(target, "bank/{file}") }
+
+test "a stale companion doesn't win through a link, or spoil another preset's copy" with scenarios {
+  with_pad(() => {
+    under_old_firmware(["copy pad twin"])
+    _ = output("startup")
+    link("fav.pat", "pad.pat")
+    link("fav.preset", "pad.preset")
+    interrupt_save_of(lead)
+    refusal = failure(1, "fav is left as it is, since fav.preset and fav.pat are symbolic links")
+    expect presets("load fav") == refusal
+
+    under_old_firmware(["copy twin x"])
+    expect presets("startup") == CommandResult {
+      ..refusal,
+      stdout: """
+        pad: a save was interrupted, and the newer sound stands
+        twin: in step
+        x: copied from twin under the old firmware
+
+        """,
+    }
+
+    expect holdings("x") == [pad]
   })
 }
