@@ -1,5 +1,6 @@
 // A bank is a folder of presets. This module reads its files, and carries out a save's steps.
 import file_changes
+import file_details
 import io
 import ./patch
 import ./preset { Preset }
@@ -110,12 +111,23 @@ pub fn Bank.read(self, name: Name) -> Files {
     io.exists(companion_path(@folder, name)) returned false
   }
 
+  // The files are the name's own. Through a link, they'd be judged without their pending file.
+  claim if succeeds {
+    is_no_link(@rich_path(name)) and is_no_link(companion_path(@folder, name))
+  }
+
   var files = Files { record: @read_record(name), companion: read_companion(@folder, name) }
   for side in Side.all {
     files.has_pending[Int(side)] = io.exists(@pending_path(name, side))
   }
 
   files
+}
+
+spec fn is_no_link(path: Path) -> Bool {
+  any file_details.metadata(seen, follows) returned found {
+    identical(seen, path) and not follows and found?.kind != :link
+  }
 }
 
 // A rich file that we can't read may be from a later firmware, so it never counts as missing.

@@ -1713,7 +1713,9 @@ test "wherever delete stops, a copy of that preset loads the same" with scenario
   })
 }
 
-fn link(file: Str, target: Path) { file_details.make_symlink(target, "bank/{file}") }
+fn link(file: Str, target: Str) {
+  file_details.make_symlink_below(io.Folder.open_to_edit("."), "bank/{file}", target)
+}
 
 test "a stale companion doesn't win through a link, or spoil another preset's copy" with scenarios {
   with_pad(() => {
@@ -1737,5 +1739,65 @@ test "a stale companion doesn't win through a link, or spoil another preset's co
     }
 
     expect holdings("x") == [pad]
+  })
+}
+
+// Gives `fav` a pending file, and files with `pad`'s contents, of which one or both are links.
+// Returns what the commands say of it.
+fn link_fav(kinds: [Text], target: Str) -> CommandResult {
+  write_file("bank/fav.pending-b", "PA")
+  for kind in ["preset", "pat"] {
+    contents = read_file_bytes("bank/pad.{kind}") else panic("pad was saved")
+    write_file(if kinds.has(kind) { "away/pad.{kind}" } else { "bank/fav.{kind}" }, contents)
+  }
+
+  for kind in kinds {
+    link("fav.{kind}", if target == "away" { "../away/pad.{kind}" } else { "{target}.{kind}" })
+  }
+
+  links = kinds.map(kind => "fav.{kind}").join(" and ")
+  what = if kinds.size == 1 { "is a symbolic link" } else { "are symbolic links" }
+  failure(1, "fav is left as it is, since {links} {what}")
+}
+
+test "every command refuses a name with a link, wherever that leads, and leaves its files"
+    with scenarios {
+  set_time_limit(120s)
+  with_pad(() => {
+    kinds = each<List<Text>>(["preset"], ["pat"], ["preset", "pat"])
+    refusal = link_fav(kinds, each("pad", "away", "nowhere", "fav"))
+    before = io.list("bank")
+    for command in ["save", "load", "earlier", "dismiss", "delete"] {
+      expect presets("{command} fav", lead) == refusal
+    }
+
+    for command in ["change fav 'noise 1'", "inherit fav pad", "inherit pad fav"] {
+      expect presets(command) == refusal
+    }
+
+    expect presets("startup") == CommandResult { ..refusal, stdout: "pad: in step\n" }
+    expect io.list("bank") == before
+  })
+}
+
+test "a name with a link is never a new name or the source of one, and holds up no other"
+    with scenarios {
+  with_pad(() => {
+    expect output("save lead", lead) == ""
+    under_old_firmware(["copy pad x", "rename lead solo"])
+    io.rename("bank/pad.preset", "bank/hidden")
+    io.rename("bank/pad.pat", "bank/hidden-too")
+    match each("rich", "companion", "new") {
+      "rich" => link("pad.preset", "hidden")
+      "companion" => {
+        io.rename("bank/hidden", "bank/pad.preset")
+        link("pad.pat", "hidden-too")
+      }
+      else => link("pad.pat", "solo.pat")
+    }
+
+    expect output("change solo 'noise 5'") == ""
+    expect (holdings("solo"), holdings("x")) == (["noise 5\n{lead}"], [coarse_pad])
+    expect presets("startup").stdout == "solo: in step\nx: in step\n"
   })
 }
