@@ -12,7 +12,7 @@
 ## Rules that must always hold
 1. A control or a route that I didn't touch under the old firmware keeps its full precision and its
    hidden settings.
-2. A companion left stale by a crash never overrides my newer sound.
+2. A companion left stale by a crash never overrides my newer sound, under any name.
 3. Wherever a save stops, both firmwares load a whole preset: the one from before, or the new one.
 4. An edit that I made under the old firmware is never taken for a crash. It's folded in, or listed
    as an ambiguous route, unless I delete its preset.
@@ -61,7 +61,7 @@
   for that name and for the one that it was renamed from, and for no other. So changing the source of
   a copy that failed can leave it to be imported. Startup reports, and leaves for next time, a preset
   that the new name may have come from, if it has edits waiting or no whole companion.
-- A rich file "can't be read" when the file is at fault: it's damaged, too large, a broken link, not
+- A rich file "can't be read" when the file is at fault: it's damaged, too large, not
   a file or not permitted. A read that the disk fails may work next time. So while there are new
   names and the disk fails to read any preset, none is taken in. Those names, and presets whose
   companion is missing, can't be loaded or changed, and startup leaves edits waiting. The message
@@ -95,8 +95,8 @@
 - A slew is 0 to 65535 ms.
 - A damaged companion is kept as NAME.damaged-N, and made again from the rich preset. With no rich
   preset, startup reports it and leaves it.
-- A rich file that can't be read, such as a link to nowhere, is reported, and none of that preset's
-  files change. Move it away, and the companion is imported, with no earlier sounds.
+- A rich file that can't be read is reported, and none of that preset's files change.
+  Move it away, and the companion is imported, with no earlier sounds.
 - A rich file from before there were earlier sounds loads with none. A release from that time
   refuses, and leaves alone, any rich file that this one has saved.
 - A rich file of more than 16 MiB can't be read. That has room for eight earlier sounds and over
@@ -107,9 +107,7 @@
   remove temporary ones that a crash left.
 - A name has to leave room for ".pending-a", so on most disks it has at most 245 bytes. A companion
   with a longer one is reported, and isn't imported.
-- A preset's file that's a link to another in the bank can be loaded, but not saved. One that leads
-  out of the bank can't be loaded either. A link doesn't follow a preset that's renamed. `delete`
-  removes a link and not what it leads to, and leaves any link to the deleted files broken.
+- Only symbolic links are refused. A hard link counts as a file of its own.
 - A preset that was renamed is deleted by its new name. Its copies are presets of their own, and stay.
 - A `delete` that stops leaves the preset gone, or with all that it had but perhaps its companion,
   which then counts as deleted under the old firmware. Running it again finishes the job.

@@ -36,6 +36,10 @@ sounds, and with 2 for a mistake in what you typed, such as giving the same name
 
 Deleting a companion under the old firmware doesn't delete the preset, and `startup` makes it again.
 
+A preset's rich file and companion can't be symbolic links, even broken ones. Every command but the
+`old` ones names the link, leaves that name's files alone and exits with 1, and `startup` goes on to
+the other presets. Such a name is never a new name or the source of one, and holds up no other.
+
 ## Renames and copies
 
 The old firmware renames or copies only the companion, which leaves a *new name*: a whole companion
@@ -180,9 +184,6 @@ files, including those that an earlier crash left (src/crash_proofs.stet):
   that it had. The companion may be gone, along with any waiting edits that weren't saved first. A
   damaged companion is still in place or has been set aside.
 
-The model gives each name files of its own, so none of this is proved of a preset whose files are
-links to another's. Through such a link, a stale companion can override the newer sound (REVIEWS.md).
-
 Proved of the commands:
 - They change a preset's files only by the model's steps, planned from what they've just read. A
   save, a move or a delete takes its steps in order, stops at the first that fails, and succeeds only
@@ -191,7 +192,8 @@ Proved of the commands:
   that's done. If the name is taken for a rename, the preset that moved there is the one deleted.
 - A preset moves only to a new name whose companion is the one that it's missing. Taking in a copy
   or an import replaces no rich file, and keeps the companion. That's checked on every call.
-- They take a rich file or a companion for missing only if nothing has its name.
+- They take a rich file or a companion for missing only if nothing has its name. They use a preset's
+  files only if neither was a symbolic link when they looked.
 - Every save keeps the whole list of ambiguous routes, except in a `dismiss` of that preset, which
   keeps the sound, and has printed the list by then. Apart from new names, startup saves just the
   preset that it recovered, and `load` changes no file.

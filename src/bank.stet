@@ -15,6 +15,7 @@ fn is_name(text: Str) -> Bool {
 
 pub type Trouble =
   | unreadable_rich(Name)
+  | linked(Name, List<Text>)    // These files of its are symbolic links.
   | companion_behind(io.Error)  // The save took effect, but a later step failed.
   | changed(Name)               // Another program changed the files without taking the lock.
   | held_up(Text)               // A preset has to wait for a new name that failed.
@@ -23,6 +24,10 @@ pub fn Trouble.message(self) -> Text {
   match self {
     :unreadable_rich(name) =>
       "{name}.preset is damaged or from a later firmware. Move it away to use the companion"
+    :linked(name, links) => {
+      what = if links.size == 1 { "is a symbolic link" } else { "are symbolic links" }
+      "{name} is left as it is, since {links.join(" and ")} {what}"
+    }
     :companion_behind(failure) =>
       "the sound is saved, but the old firmware may not have it yet: {failure.unquoted()}"
     :changed(name) => "the bank changed while {name} was being taken in"
@@ -116,6 +121,11 @@ pub fn Bank.read(self, name: Name) -> Files {
     is_no_link(@rich_path(name)) and is_no_link(companion_path(@folder, name))
   }
 
+  var links = List<Text>()
+  if is_link(@rich_path(name)) { links.push("{name}.preset") }
+  if is_link(companion_path(@folder, name)) { links.push("{name}.pat") }
+  if not links.is_empty() { fail Trouble.linked(name, links) }
+
   var files = Files { record: @read_record(name), companion: read_companion(@folder, name) }
   for side in Side.all {
     files.has_pending[Int(side)] = io.exists(@pending_path(name, side))
@@ -129,6 +139,8 @@ spec fn is_no_link(path: Path) -> Bool {
     identical(seen, path) and not follows and found?.kind != :link
   }
 }
+
+fn is_link(path: Path) -> Bool { file_details.metadata(path, false)?.kind == :link }
 
 // A rich file that we can't read may be from a later firmware, so it never counts as missing.
 fn Bank.read_record(self, name: Name) -> Record? {

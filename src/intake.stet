@@ -68,8 +68,7 @@ fn read_if_possible(presets: Bank, name: Name) -> Files? {
   presets.read(name) catch e {
     match e {
       bank.Trouble(_) => none
-      io.Error(failure) if failure.reason is :denied | :invalid | :is_folder | :link | :not_file =>
-        none
+      io.Error(failure) if failure.reason is :denied | :invalid | :is_folder | :not_file => none
       io.Error(failure) => fail failure
     }
   }
@@ -144,13 +143,14 @@ pub fn open_to_change(folder: Path, name: Name) -> Bank {
 pub fn open_to_delete(folder: Path, name: Name) -> Bank {
   presets = bank.open_to_edit(folder)
   taken = run(presets)
+  files = presets.read(name)
   if taken.disk_failure is some(message) { fail held_up(name, "the new names", message) }
 
   for new_name, message in taken.failures {
     has_to_wait = if new_name == name {
       taken.origins[name] is :renamed(_)  // Its former name would come back.
     } else {
-      may_be_source(presets.read(name), taken.new_names[new_name])
+      may_be_source(files, taken.new_names[new_name])
     }
 
     if has_to_wait { fail held_up(name, new_name, message) }

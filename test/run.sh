@@ -17,10 +17,15 @@ flock bank timeout 1 "$PROGRAM" bank change 'warm pad' 'noise 6' || code=$?
 test "$code" = 124
 "$PROGRAM" bank load 'warm pad' | grep -x 'noise 5'
 
-# A companion that's a link to nowhere counts as damaged, and is kept.
+# A companion that's a link to nowhere is reported and left, and is made again once that's removed.
 ln -sf gone 'bank/warm pad.pat'
+code=0
+"$PROGRAM" bank startup 2>complaints || code=$?
+test "$code" = 1
+grep 'warm pad.pat is a symbolic link' complaints
+test "$(readlink 'bank/warm pad.pat')" = gone
+rm 'bank/warm pad.pat'
 "$PROGRAM" bank startup
-test "$(readlink 'bank/warm pad.damaged-1')" = gone
 "$PROGRAM" bank old load 'warm pad' | grep -x 'cutoff 70'
 
 # A dismiss that can't print the list keeps it.
@@ -54,7 +59,7 @@ for command in startup 'load pad'; do
   test "$(ls -A linked | tr '\n' ,)" = 'pad.pat,pad.pending-b,pad.preset,'
 done
 
-mv away linked/later
+mv away linked/pad.preset
 "$PROGRAM" linked load pad | grep -x 'cutoff 2001'
 
 # Names whose files can't be read or saved hold up neither a rename nor a change.
@@ -80,13 +85,17 @@ test "$code" = 1
 test "$(cat report)" = 'pad: in step'
 test "$(grep -c -e 'a.preset is damaged' -e 'b.pat is damaged' complaints)" = 2
 
-# Deleting a preset whose files are links leaves what they lead to, even with an edit waiting.
+# A delete leaves a preset whose files are links, and what they lead to, even with an edit waiting.
 echo 'cutoff 9001' | "$PROGRAM" aliased save pad
 "$PROGRAM" aliased old change pad 'noise 10'
 cat aliased/pad.* >target
 ln -s pad.preset aliased/alias.preset
 ln -s pad.pat aliased/alias.pat
-test "$("$PROGRAM" aliased delete alias)" = 'alias: deleted'
+code=0
+"$PROGRAM" aliased delete alias 2>complaints || code=$?
+test "$code" = 1
+grep 'alias.preset and alias.pat are symbolic links' complaints
+rm aliased/alias.preset aliased/alias.pat
 cat aliased/* | cmp - target
 
 # The folder outlasts its last preset, and a delete makes none.
