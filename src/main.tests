@@ -2,7 +2,7 @@
 import file_details
 import server/scenarios {
   CommandResult, check_all_or_nothing, check_concurrent, power_loss, read_file, read_file_bytes,
-  remove_file, run_command, set_disk_fault, write_file,
+  remove_file, run_command, set_disk_fault, start_command, wait, write_file,
 }
 import ./recovery
 import ./routes { Ambiguity }
@@ -1799,5 +1799,22 @@ test "a name with a link is never a new name or the source of one, and holds up 
     expect output("change solo 'noise 5'") == ""
     expect (holdings("solo"), holdings("x")) == (["noise 5\n{lead}"], [coarse_pad])
     expect presets("startup").stdout == "solo: in step\nx: in step\n"
+  })
+}
+
+const gig_pad = "resonance 3003 slew=7"
+
+test "a bank that's moved into place during a change keeps its preset" with scenarios {
+  with_pad(() => {
+    expect run_command("gig save pad", gig_pad) == CommandResult {}
+    lock = io.lock("bank/")  // This holds the command still.
+    running = start_command("bank change pad 'cutoff 2001'")
+    wait(1s)
+    expect io.Folder.open_to_edit(".").swap("bank", "gig")
+    _ = take lock
+
+    expect running.wait_for_exit(1m) == 0
+    expect holdings("pad") == [gig_pad]
+    expect without_zeros(run_command("gig load pad").stdout) == pad.replace("9001", "2001")
   })
 }
