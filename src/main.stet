@@ -38,6 +38,39 @@ type Lines = List<Text> where it.size > 0
 
 Options is cli.Cli { bank as "BANK", command as "COMMAND" }
 
+// BANK may come to name another folder at any time. So the new firmware opens it just once, and
+// reaches every file through that handle, never by a path.
+claim never uses files except [
+  io.Folder.open_to_read,
+  io.Folder.open_to_edit,
+  io.Folder.open_or_create,
+  io.Folder.lock,
+  io.Folder.sync,
+  io.Folder.list_names,
+  io.Folder.exists,
+  io.Folder.stat,
+  io.Folder.read,
+  io.Folder.stage,
+  io.Folder.save,
+  io.Folder.rename,
+  io.Folder.rename_new,
+  io.Folder.remove,
+  old_firmware.load,
+  old_firmware.change,
+  old_firmware.duplicate,
+  old_firmware.rename,
+]
+
+claim before io.Folder.open_to_read(_) { not has_opened_bank() }
+claim before io.Folder.open_to_edit(_) { not has_opened_bank() }
+claim before io.Folder.open_or_create(_) { not has_opened_bank() }
+
+spec fn has_opened_bank() -> Bool {
+  io.Folder.open_to_read returned _
+    or io.Folder.open_to_edit returned _
+    or io.Folder.open_or_create returned _
+}
+
 // A preset's files change only by the steps of a save, a move, a discard or a delete, apart from
 // the stand-in's edits.
 claim never uses files except [
