@@ -30,6 +30,7 @@
 12. Once `delete` has succeeded, the preset never comes back under either firmware, even after a
     power cut.
 13. A preset that I later save under that name gets nothing from the deleted one.
+14. A command never changes a bank other than the one that it began with.
 
 ## Other rules that a user would notice
 - The two formats (README.md) are what we assume of the instrument. So is an old firmware that has
@@ -37,6 +38,8 @@
   leaves other files alone, and never runs at the same time as the new one.
 - We also assume that it starts from a blank patch when it has no companion to load. So if a stopped
   save left it none, only what it then sets to something else is an edit.
+- A `save` begins before its sound has arrived. If there's no bank yet, it makes one once it has the
+  sound, or uses the one that has appeared, which another first save may have made.
 - A first save that stops may leave either firmware with no preset.
 - When a stale companion is edited, the edit wins for a control. For a route slot that the
   interrupted save changed too, the newer sound stays and the edit is listed as ambiguous.

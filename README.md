@@ -34,6 +34,9 @@ Build it on Linux with `stet build`, and put tmp/main on your PATH as `presets`.
 It exits with 1 if a preset isn't there, can't be read, saved or deleted, or has fewer than N earlier
 sounds, and with 2 for a mistake in what you typed, such as giving the same name twice.
 
+BANK may be a link. A command opens that folder as it begins, and stays in it even if it's moved or
+the link is pointed elsewhere. The `old` commands don't, so don't switch banks during one of those.
+
 Deleting a companion under the old firmware doesn't delete the preset, and `startup` makes it again.
 
 A preset's rich file and companion can't be symbolic links, even broken ones. Every command but the
@@ -185,6 +188,8 @@ files, including those that an earlier crash left (src/crash_proofs.stet):
   damaged companion is still in place or has been set aside.
 
 Proved of the commands:
+- Each opens the bank's folder at most once, and reaches files only through that, never by a path.
+  The `old` commands are outside this.
 - They change a preset's files only by the model's steps, planned from what they've just read. A
   save, a move or a delete takes its steps in order, stops at the first that fails, and succeeds only
   after the last. The `old` commands and the removal of hidden temporary files are outside this.
@@ -209,6 +214,8 @@ Only tested:
   test/kill.py kills the built program at each write, sync and rename of a save, of each command
   that meets an edit, of a first save over a damaged companion, and of taking in a rename and its
   copies.
+- That an open folder stays the same one, and that `save` opens it before it waits for its sound.
+  The tests switch banks before each file operation, and test/switch.py does so on a real disk.
 - That `load` prints the sound that the files hold. That `load` and `earlier` find the right preset
   for a new name, or for a name whose companion is missing.
 - That each new name gets the first rule that fits, which is compared with a slow model. That taking

@@ -1,6 +1,5 @@
 // A bank is a folder of presets. This module reads its files, and carries out a save's steps.
-import file_changes
-import file_details
+import file_trees
 import io
 import ./patch
 import ./preset { Preset }
@@ -45,39 +44,37 @@ pub fn explain(failure: fn() -> Text fails Trouble | io.Error) -> Text {
   }
 }
 
-pub unique type Bank { folder: Path, _lock: io.Lock }
+// The folder is held open, so it stays the same one even if it's moved or its path is reused.
+pub unique type Bank { folder: io.Folder, _lock: io.Lock }
 
-pub fn open_to_read(folder: Path) -> Bank {
-  lock = io.lock("{folder}/", shared: true)
+pub fn lock_to_read(take folder: io.Folder) -> Bank {
+  lock = folder.lock(shared: true)
 
   // Don't show a save that a power cut would take back. But a failing disk's sounds should still
   // load, so that they can be rescued.
-  io.sync(folder) catch e {
+  folder.sync() catch e {
     Log.line("presets: the latest save may not outlast a power cut: {e}")
   }
 
   Bank { folder, _lock: lock }
 }
 
-pub fn open_to_edit(folder: Path) -> Bank {
-  lock = io.lock("{folder}/")
+pub fn lock_to_edit(take folder: io.Folder) -> Bank {
+  lock = folder.lock()
 
   // A run that was killed may have left a rename that a power cut would undo. Don't build on that.
-  io.sync(folder)
+  folder.sync()
   Bank { folder, _lock: lock }
 }
 
-pub fn companion_path(folder: Path, name: Name) -> Path { "{folder}/{name}.pat" }
-fn Bank.rich_path(self, name: Name) -> Path { "{@folder}/{name}.preset" }
-
-fn Bank.pending_path(self, name: Name, side: Side) -> Path {
-  "{@folder}/{name}.pending-{side.name}"
-}
+fn companion_file(name: Name) -> Text { "{name}.pat" }
+fn rich_file(name: Name) -> Text { "{name}.preset" }
+fn pending_file(name: Name, side: Side) -> Text { "{name}.pending-{side.name}" }
 
 // Returns every name that has a preset's file, in order.
 pub fn Bank.names(self) -> List<Name> {
   var names = Set<Name>()
-  for file in io.list_names(@folder) {
+  for file in @folder.list_names() {
     (stem, some("preset" | "pat" | "pending-a" | "pending-b")) = file.cut_last('.') else continue
     if Name.of(stem) is some(name) { names.add(name) }
   }
@@ -87,7 +84,7 @@ pub fn Bank.names(self) -> List<Name> {
 
 // Returns the names that have a companion's file and no rich one, in order.
 pub fn Bank.names_with_no_rich_file(self) -> List<Name> {
-  files = Set.of(io.list_names(@folder))
+  files = Set.of(@folder.list_names())
   var names = List<Name>()
   for file in files {
     stem = file.strip_suffix(".pat") else continue
@@ -97,61 +94,55 @@ pub fn Bank.names_with_no_rich_file(self) -> List<Name> {
   names.sorted()
 }
 
-pub fn read_companion(folder: Path, name: Name) -> Companion {
-  path = companion_path(folder, name)
-  file = io.read(path, patch.file_size) catch e {
-    if e.reason is not :missing | :too_large { fail e }
-
-    // A link that leads nowhere can't be read, but it's there.
-    return if io.exists(path) { :damaged } else { :missing }
-  }
-
-  :whole(patch.decode(file) else return :damaged)
-}
-
 pub fn Bank.read(self, name: Name) -> Files {
   // A file counts as missing only if nothing has its name. A read that fails doesn't show that.
-  claim if succeeds and result.record is none { io.exists(@rich_path(name)) returned false }
+  claim if succeeds and result.record is none { io.Folder.stat(_, rich_file(name)) returned none }
   claim if succeeds and result.companion is :missing {
-    io.exists(companion_path(@folder, name)) returned false
+    io.Folder.stat(_, companion_file(name)) returned none
   }
 
   // The files are the name's own. Through a link, they'd be judged without their pending file.
   claim if succeeds {
-    is_no_link(@rich_path(name)) and is_no_link(companion_path(@folder, name))
+    is_no_link(rich_file(name)) and is_no_link(companion_file(name))
   }
 
+  (rich, companion) = (@folder.stat(rich_file(name)), @folder.stat(companion_file(name)))
   var links = List<Text>()
-  if is_link(@rich_path(name)) { links.push("{name}.preset") }
-  if is_link(companion_path(@folder, name)) { links.push("{name}.pat") }
+  if rich?.kind == :link { links.push(rich_file(name)) }
+  if companion?.kind == :link { links.push(companion_file(name)) }
   if not links.is_empty() { fail Trouble.linked(name, links) }
 
-  var files = Files { record: @read_record(name), companion: read_companion(@folder, name) }
+  var files = Files {}
+  if rich is not none { files.record = @read_record(name) }
+  if companion is not none { files.companion = @read_companion(name) }
   for side in Side.all {
-    files.has_pending[Int(side)] = io.exists(@pending_path(name, side))
+    files.has_pending[Int(side)] = @folder.exists(pending_file(name, side))
   }
 
   files
 }
 
-spec fn is_no_link(path: Path) -> Bool {
-  any file_details.metadata(seen, follows) returned found {
-    identical(seen, path) and not follows and found?.kind != :link
-  }
+spec fn is_no_link(file: Str) -> Bool {
+  any io.Folder.stat(_, seen) returned found { seen == file and found?.kind != :link }
 }
 
-fn is_link(path: Path) -> Bool { file_details.metadata(path, false)?.kind == :link }
-
 // A rich file that we can't read may be from a later firmware, so it never counts as missing.
-fn Bank.read_record(self, name: Name) -> Record? {
-  path = @rich_path(name)
-  file = io.read(path, recovery.max_file_size) catch e {
-    if e.reason is not :missing | :too_large { fail e }
-    if io.exists(path) { fail Trouble.unreadable_rich(name) }
-    return none
+fn Bank.read_record(self, name: Name) -> Record {
+  file = @folder.read(rich_file(name), recovery.max_file_size) catch e {
+    if e.reason is :too_large { fail Trouble.unreadable_rich(name) }
+    fail e
   }
 
   recovery.decode(file) else fail Trouble.unreadable_rich(name)
+}
+
+fn Bank.read_companion(self, name: Name) -> Companion {
+  file = @folder.read(companion_file(name), patch.file_size) catch e {
+    if e.reason is :too_large { return :damaged }
+    fail e
+  }
+
+  :whole(patch.decode(file) else return :damaged)
 }
 
 // `files` has to be what `read` returned since the bank was opened.
@@ -203,7 +194,7 @@ fn Bank.perform_move(self, former: Name, name: Name, step: MoveStep) {
   match step {
     :at_new(inner) => @perform(name, inner)
     :at_former(inner) => @perform(former, inner)
-    :hand_over => io.rename(@rich_path(former), @rich_path(name))
+    :hand_over => @folder.rename(rich_file(former), rich_file(name))
   }
 }
 
@@ -240,32 +231,37 @@ fn Bank.perform(self, name: Name, step: Step) {
     :set_aside => @set_companion_aside(name)
     :clear(side) => @remove_pending(name, side)
     :stage(side, companion) =>
-      io.stage(companion_path(@folder, name), companion.encode(), at: @pending_path(name, side))
+      @folder.stage(companion_file(name), companion.encode(), at: pending_file(name, side))
     :commit(record) => @write_record(name, record)
-    :publish(side) => io.rename(@pending_path(name, side), companion_path(@folder, name))
-    :remove_companion => io.remove(companion_path(@folder, name))
-    :remove_record => io.remove(@rich_path(name))
+    :publish(side) => @folder.rename(pending_file(name, side), companion_file(name))
+    :remove_companion => @folder.remove(companion_file(name))
+    :remove_record => @folder.remove(rich_file(name))
   }
 }
 
 fn Bank.write_record(self, name: Name, record: Record) {
-  (path, file) = (@rich_path(name), record.encode())
-  if file.size > recovery.max_file_size { fail io.error(path, :too_large) }
-  io.save(path, file)
+  file = record.encode()
+  if file.size > recovery.max_file_size { fail @folder.error(rich_file(name), :too_large) }
+  @folder.save(rich_file(name), file)
 }
 
 fn Bank.remove_pending(self, name: Name, side: Side) {
-  pending = @pending_path(name, side)
-  if io.exists(pending) { io.remove(pending) }
+  pending = pending_file(name, side)
+  if @folder.exists(pending) { @folder.remove(pending) }
 }
 
-// Removes the hidden files that a crash during a `commit` leaves.
-pub fn Bank.remove_temporary_files(self) { _ = file_changes.remove_temps(@folder) }
+// Removes the hidden files that a crash during a `commit` leaves. No save is using one, since the
+// bank is locked.
+pub fn Bank.remove_temporary_files(self) {
+  for file in @folder.list_names() {
+    if file_trees.is_unfinished(file) and @folder.stat(file)?.kind == :file { @folder.remove(file) }
+  }
+}
 
 fn Bank.set_companion_aside(self, name: Name) {
   var number = 1
-  while io.exists("{@folder}/{name}.damaged-{number}") { number += 1 }
+  while @folder.exists("{name}.damaged-{number}") { number += 1 }
   kept = "{name}.damaged-{number}"
-  io.rename_new(companion_path(@folder, name), "{@folder}/{kept}")
+  @folder.rename_new(companion_file(name), kept)
   Log.line("presets: a damaged companion was kept as {kept}")
 }

@@ -13,10 +13,12 @@ pub data TooFewEarlier { name: Name, count: Size }
 // Picks one of a preset's earlier sounds, of which 1 is the newest.
 pub type Age = Int where 1 <= it <= max_earlier
 
-pub fn save(folder: Path, name: Name, text: Str) {
-  sound = notation.read_sound(text)
-  io.make_folders(folder)
-  presets = intake.open_to_change(folder, name)
+// The sound may be slow to come, so the bank is opened first. It's locked only afterward, since
+// another command may be printing that sound.
+pub fn save(folder: Path, name: Name) {
+  opened = open_if_there(folder)
+  sound = notation.read_sound(io.read_stdin().utf8_lossy())
+  presets = intake.open_to_change(opened else io.Folder.open_or_create(folder), name)
   files = presets.read(name)
   replaced = files.recover()?.preset else Preset { sound }
   presets.save(name, files, Preset { ..replaced, sound })
@@ -25,15 +27,16 @@ pub fn save(folder: Path, name: Name, text: Str) {
 // This writes nothing, so it works on a disk that's full. It returns its output, so that the bank
 // isn't locked while that waits for a reader.
 pub fn load(folder: Path, name: Name) -> Text {
-  claim never uses files except [files.read, io.lock, io.sync]
+  claim never uses files except [files.read, io.Folder.lock, io.Folder.sync]
 
-  found = intake.look_up(bank.open_to_read(folder), name) else fail NoPreset { name }
+  found = intake.look_up(bank.lock_to_read(io.Folder.open_to_read(folder)), name)
+    else fail NoPreset { name }
   notation.write_sound(found.sound) + notation.write_ambiguities(found.ambiguities, "# ")
 }
 
 // Like `load`, this writes nothing, and counts an edit that's still waiting to be folded in.
 pub fn earlier(folder: Path, name: Name, age: Age) -> Text {
-  claim never uses files except [files.read, io.lock, io.sync]
+  claim never uses files except [files.read, io.Folder.lock, io.Folder.sync]
 
   // If the preset has that many earlier sounds, this gives just the one that was asked for.
   claim every intake.look_up(_, _) returned now { succeeds == (age <= (now?.earlier.size else 0)) }
@@ -46,18 +49,21 @@ pub fn earlier(folder: Path, name: Name, age: Age) -> Text {
     }
   }
 
-  found = intake.look_up(bank.open_to_read(folder), name) else fail NoPreset { name }
+  found = intake.look_up(bank.lock_to_read(io.Folder.open_to_read(folder)), name)
+    else fail NoPreset { name }
   sounds = found.earlier
   notation.write_sound(sounds.get(age - 1) else fail TooFewEarlier { name, count: sounds.size })
 }
 
 pub fn change(folder: Path, name: Name, lines: [Text]) {
-  update(intake.open_to_change(folder, name), name, (edit changed) => {
+  update(intake.open_to_change(io.Folder.open_to_edit(folder), name), name, (edit changed) => {
     for line in lines { notation.edit_sound(edit changed.sound, line) }
   })
 }
 
-pub fn dismiss(folder: Path, name: Name) { clear_list(intake.open_to_change(folder, name), name) }
+pub fn dismiss(folder: Path, name: Name) {
+  clear_list(intake.open_to_change(io.Folder.open_to_edit(folder), name), name)
+}
 
 // Prints the list first, since an edit may have added to it after it was last shown.
 fn clear_list(presets: Bank, name: Name) {
@@ -88,7 +94,7 @@ pub fn inherit(folder: Path, name: Name, source: Name) -> Text {
     }
   }
 
-  presets = intake.open_to_change(folder, name)
+  presets = intake.open_to_change(io.Folder.open_to_edit(folder), name)
   parent = intake.look_up(presets, source) else fail NoPreset { name: source }
   heir = save_heir(presets, name, parent.sound)
   printf.replace_control_chars("{name}: inherited from {source}")
@@ -114,10 +120,7 @@ fn save_heir(presets: Bank, name: Name, source: Sound) -> Preset {
 
 // Returns its report, so that the bank isn't locked while that waits for a reader.
 pub fn delete(folder: Path, name: Name) -> Text {
-  presets = intake.open_to_delete(folder, name) catch io.Error { reason: :missing, .. } {
-    fail NoPreset { name }  // There's no bank.
-  }
-
+  presets = intake.open_to_delete(open_if_there(folder) else fail NoPreset { name }, name)
   save_waiting_edits(presets, name)
   files = presets.read(name)
   if files.recover() is none { fail NoPreset { name } }
@@ -136,6 +139,10 @@ fn save_waiting_edits(presets: Bank, name: Name) {
 
   // A preset that can't be saved can still be deleted, which may be how the musician makes room.
   presets.save(name, files, folded) catch io.Error { reason: :full | :too_large | :denied, .. } {}
+}
+
+fn open_if_there(folder: Path) -> io.Folder? {
+  io.Folder.open_to_edit(folder) catch io.Error { reason: :missing, .. } { none }
 }
 
 fn update<E>(presets: Bank, name: Name, apply: fn(edit Preset) fails E) {

@@ -119,8 +119,8 @@ pub fn run(presets: Bank) -> Intake {
 
 // Opens a bank to change one preset, and takes in every new name. Only that preset's own intake has
 // to succeed, or the change would be made to a coarse import, or to a sound that has been renamed.
-pub fn open_to_change(folder: Path, name: Name) -> Bank {
-  presets = bank.open_to_edit(folder)
+pub fn open_to_change(take folder: io.Folder, name: Name) -> Bank {
+  presets = bank.lock_to_edit(folder)
   taken = run(presets)
   if taken.disk_failure is some(message) {
     files = presets.read(name)
@@ -140,8 +140,8 @@ pub fn open_to_change(folder: Path, name: Name) -> Bank {
 
 // Opens a bank to delete one preset, and takes in every new name. Unlike a save, a delete succeeds
 // on a full disk, so it waits for any name that failed and may have come from this preset.
-pub fn open_to_delete(folder: Path, name: Name) -> Bank {
-  presets = bank.open_to_edit(folder)
+pub fn open_to_delete(take folder: io.Folder, name: Name) -> Bank {
+  presets = bank.lock_to_edit(folder)
   taken = run(presets)
   files = presets.read(name)
   if taken.disk_failure is some(message) { fail held_up(name, "the new names", message) }

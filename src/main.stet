@@ -75,9 +75,11 @@ spec fn has_opened_bank() -> Bool {
 // the stand-in's edits.
 claim never uses files except [
   files.read,
-  io.lock,
+  io.Folder.open_to_edit,
+  io.Folder.open_or_create,
+  io.Folder.lock,
+  io.Folder.sync,
   io.sync,
-  io.make_folders,
   bank.Bank.save,
   bank.Bank.move,
   bank.Bank.discard,
@@ -100,10 +102,11 @@ claim before bank.Bank.discard(_, name, files, _) { last bank.Bank.read(_, name)
 claim before bank.Bank.delete(_, name, files) { last bank.Bank.read(_, name) returned files }
 
 // No file in a bank can use up the memory, and so keep startup from the other presets.
+claim before io.Folder.read(_, _, max_bytes) { max_bytes <= 16 * 1024 * 1024 }
 claim before io.read(_, max_bytes) { max_bytes <= 16 * 1024 * 1024 }
 
 // Nothing is saved that's too large to be read again.
-claim before io.save(_, file, _) { file.size <= recovery.max_file_size }
+claim before io.Folder.save(_, _, file) { file.size <= recovery.max_file_size }
 
 spec fn is_inherited(files: recovery.Files, saved: Preset) -> Bool {
   files.recover() is some(had) and any source: Sound { saved == had.preset.inherited(source) }
@@ -132,7 +135,7 @@ fn run(folder: Path, command: Command) -> u8 {
 
   match command {
     :startup => return print_report(startup.run(folder))
-    :save(name) => commands.save(folder, name, io.read_stdin().utf8_lossy())
+    :save(name) => commands.save(folder, name)
     :load(name) => io.write_stdout(commands.load(folder, name))
     :earlier(name, age) => io.write_stdout(commands.earlier(folder, name, age else 1))
     :change(name, lines) => commands.change(folder, name, lines)

@@ -1457,7 +1457,7 @@ test "wherever startup stops, a copy of a preset whose companion is damaged stay
 test "no new name is judged without a preset that the disk failed to read" with scenarios {
   with_pad(() => {
     under_old_firmware(["rename pad warm"])
-    faults = "error(Fs.stat_path, 1, failed(other)), error(Fs.read, 1, failed(other))"
+    faults = "error(Fs.read, {each(1, 2)}, failed(other))"  // of warm.pat, or of pad.preset
     ended = simulate(replay: faults, () => presets("save pad", lead))
 
     expect ended.exit_code == 1

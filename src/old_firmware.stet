@@ -1,5 +1,5 @@
 // A stand-in for the old firmware, for trying a downgrade. Like the real one, it knows only the
-// companion, takes no lock and writes in place.
+// companion, takes no lock, goes by paths and writes in place.
 import file_changes
 import io
 import ./bank { Name }
@@ -24,11 +24,11 @@ pub fn duplicate(folder: Path, from: Name, to: Name) {
 
 pub fn rename(folder: Path, from: Name, to: Name) {
   if read_after_restart(folder, from) is none { fail NoPreset { name: from } }
-  io.rename(bank.companion_path(folder, from), bank.companion_path(folder, to))
+  io.rename(companion_path(folder, from), companion_path(folder, to))
 }
 
 fn write(folder: Path, name: Name, companion: Patch) {
-  file = file_changes.create(bank.companion_path(folder, name))
+  file = file_changes.create(companion_path(folder, name))
   file.add(companion.encode())
   file.sync()
 }
@@ -36,5 +36,12 @@ fn write(folder: Path, name: Name, companion: Patch) {
 // A real downgrade takes a restart, after which nothing is still on its way to the disk.
 fn read_after_restart(folder: Path, name: Name) -> Patch? {
   io.sync(folder)
-  bank.read_companion(folder, name).loaded()
+  file = io.read(companion_path(folder, name), patch.file_size) catch e {
+    if e.reason is :missing | :too_large { return none }
+    fail e
+  }
+
+  patch.decode(file)
 }
+
+fn companion_path(folder: Path, name: Name) -> Path { "{folder}/{name}.pat" }

@@ -1,4 +1,5 @@
 // What the new firmware does as it starts: it brings each preset's two files back into step.
+import io
 import printf
 import ./bank { Bank, Name }
 import ./intake { Intake }
@@ -12,7 +13,7 @@ const discarded = "discarded a save that stopped before it took effect"
 
 // A preset that fails doesn't hold up the others.
 pub fn run(folder: Path) -> Report {
-  presets = bank.open_to_edit(folder)
+  presets = bank.lock_to_edit(io.Folder.open_to_edit(folder))
   taken = intake.run(presets)
   var report = Report {}
   if taken.disk_failure is some(message) { report.failures.push(message) }
