@@ -1901,3 +1901,26 @@ test "a save that's waiting for its sound stays with the bank that it began with
     expect without_zeros(run_command("current load pad").stdout) == gig_pad
   })
 }
+
+fn taken_for_rename(name: Str, former: Str) -> CommandResult {
+  failure(
+    1,
+    "nothing was deleted, since {name} is taken for {former}, renamed under the old firmware. "
+      + "Delete it again if you mean that preset",
+  )
+}
+
+test "delete only takes in a name that's taken for a rename, and a second run deletes it"
+    with scenarios {
+  scenarios.run(main, autostart: false, () => {
+    sound = "cutoff 9001 slew=40\nroute 10 lfo noise 55"
+    expect (output("save pad", "cutoff 9001 slew=40"), output("save pad2", sound)) == ("", "")
+    remove_file("bank/pad2.pat")
+    under_old_firmware(["copy pad tmp"])
+    expect presets("delete tmp") == taken_for_rename("tmp", "pad2")
+    expect holdings("tmp") == [sound] and has_no_files("pad2")
+
+    expect presets("delete tmp") == deleted("tmp")
+    expect output("startup") == "pad: in step"
+  })
+}
