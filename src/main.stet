@@ -131,6 +131,9 @@ fn run(folder: Path, command: Command) -> u8 {
   claim before bank.Bank.delete(_, name, _) { command == :delete(name) }
   claim if succeeds and command is :delete(name) { bank.Bank.delete(_, name, _) returned _ }
 
+  // That preset didn't have another name when the command began.
+  claim before bank.Bank.delete(_, name, _) { bank.Bank.move(name: name) never called }
+
   if repeats_a_name(command) { return complain(2, "the two names are the same") }
 
   match command {
