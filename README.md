@@ -62,6 +62,10 @@ rename. A rich file that can't be read is never matched, and a name that has a r
 as usual, even if another patch was copied over it. `save`, `change`, `dismiss`, `inherit` and
 `delete` first take in every new name, silently.
 
+So if `delete` is given a new name that's taken for a rename, it takes that in and deletes nothing.
+It gives the former name, and exits with 1. Run it again to delete that preset. **There's no such
+warning once another command has taken the name in,** even a `delete` that was then killed.
+
 The source of a copy that you edited is never guessed. Name it, and the differences are folded into
 its sound. If that changes the copy's sound, the one that it had is its newest earlier sound.
 
@@ -194,7 +198,7 @@ Proved of the commands:
   save, a move or a delete takes its steps in order, stops at the first that fails, and succeeds only
   after the last. The `old` commands and the removal of hidden temporary files are outside this.
 - Only `delete` deletes a preset, only under the name that it's given, and it succeeds only once
-  that's done. If the name is taken for a rename, the preset that moved there is the one deleted.
+  that's done. It never deletes a preset that it has itself moved to that name.
 - A preset moves only to a new name whose companion is the one that it's missing. Taking in a copy
   or an import replaces no rich file, and keeps the companion. That's checked on every call.
 - They take a rich file or a companion for missing only if nothing has its name. They use a preset's

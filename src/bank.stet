@@ -17,6 +17,7 @@ pub type Trouble =
   | linked(Name, List<Text>)    // These files of its are symbolic links.
   | companion_behind(io.Error)  // The save took effect, but a later step failed.
   | changed(Name)               // Another program changed the files without taking the lock.
+  | just_renamed(Name, Name)    // A name to delete was taken for a rename of this other one.
   | held_up(Text)               // A preset has to wait for a new name that failed.
 
 pub fn Trouble.message(self) -> Text {
@@ -30,6 +31,9 @@ pub fn Trouble.message(self) -> Text {
     :companion_behind(failure) =>
       "the sound is saved, but the old firmware may not have it yet: {failure.unquoted()}"
     :changed(name) => "the bank changed while {name} was being taken in"
+    :just_renamed(name, former) =>
+      "nothing was deleted, since {name} is taken for {former}, renamed under the old firmware. "
+        + "Delete it again if you mean that preset"
     :held_up(message) => message
   }
 }

@@ -104,8 +104,12 @@ pub fn look_up(presets: Bank, name: Name) -> Preset? {
 
 // A name that fails doesn't hold up the others.
 pub fn run(presets: Bank) -> Intake {
+  claim result.tells_of_every_move()
+
   var found = survey(presets) catch e { return Intake { disk_failure: e.unquoted() } }
   for name, origin in found.origins {
+    invariant found.tells_of_every_move()
+
     take_in(presets, name, origin) catch e {
       found.failures[name] = bank.explain(() => fail e)
       if found.new_names[name].new_companion() is some(companion) {
@@ -115,6 +119,12 @@ pub fn run(presets: Bank) -> Intake {
   }
 
   found
+}
+
+spec fn Intake.tells_of_every_move(self) -> Bool {
+  every moved: Name {
+    @origins.get(moved) is some(:renamed(_)) or Bank.move(name: moved) never called
+  }
 }
 
 // Opens a bank to change one preset, and takes in every new name. Only that preset's own intake has
@@ -143,17 +153,21 @@ pub fn open_to_change(take folder: io.Folder, name: Name) -> Bank {
 pub fn open_to_delete(take folder: io.Folder, name: Name) -> Bank {
   presets = bank.lock_to_edit(folder)
   taken = run(presets)
+
+  // A rename is only a guess. One that failed may have taken effect, so the former name is given
+  // either way.
+  if taken.origins.get(name) is some(:renamed(former)) {
+    message = taken.failures.get(name) else fail bank.Trouble.just_renamed(name, former)
+    fail held_up(name, "its rename from {former}", message)
+  }
+
   files = presets.read(name)
   if taken.disk_failure is some(message) { fail held_up(name, "the new names", message) }
 
   for new_name, message in taken.failures {
-    has_to_wait = if new_name == name {
-      taken.origins[name] is :renamed(_)  // Its former name would come back.
-    } else {
-      may_be_source(files, taken.new_names[new_name])
+    if new_name != name and may_be_source(files, taken.new_names[new_name]) {
+      fail held_up(name, new_name, message)
     }
-
-    if has_to_wait { fail held_up(name, new_name, message) }
   }
 
   presets

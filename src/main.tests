@@ -1382,11 +1382,23 @@ type Shuffle =
 
 type Shuffles = List<Shuffle> where it.size <= 10
 
+// Returns the name that a startup would say this one was renamed from.
+fn former_name(name: Str) -> Text? {
+  fill_folder("probe", contents_of("bank"))
+  for line in run_command("probe startup").stdout.lines() {
+    if line.strip_prefix("{name}: renamed from ") is some(rest) { return copy rest.cut(' ').0 }
+  }
+
+  none
+}
+
 // No other name changes, and this one has all that it had or is gone.
 fn try_deleting(place: Place, syncs: Syncs?) {
   var expected = Place.all.map(other => holdings(other.name))
   if expected[Int(place)] is none {
     expect presets("delete {place.name}") == no_preset(place.name)
+  } else if former_name(place.name) is some(former) {
+    expect presets("delete {place.name}") == taken_for_rename(place.name, former)
   } else {
     ended = stopping_after(syncs, "delete {place.name}")
     if ended.exit_code == 0 or holdings(place.name) is none {
@@ -1592,6 +1604,10 @@ test "a renamed preset is deleted by its new name, and copies outlive their sour
     }
 
     for name in each(["warm", "lead"], ["lead", "warm"]) {
+      if not has_no_files("pad") and name == "warm" {
+        expect presets("delete warm") == taken_for_rename("warm", "pad")
+      }
+
       expect presets("delete {name}") == deleted(name)
     }
 
@@ -1638,12 +1654,18 @@ test "wherever the delete of a renamed preset stops, its former name doesn't com
     rewire_pad()
     had = holdings("pad")
     under_old_firmware(["rename pad warm"])
+    is_warned = each(false, true)
+    if is_warned {
+      expect presets("delete warm") == taken_for_rename("warm", "pad")
+    }
+
     ended = simulate(() => presets("delete warm"))
 
     power_loss()
     _ = output("startup")
     expect_gone("pad")
     if holdings("warm") is none {
+      expect is_warned
       expect_gone("warm")
     } else {
       expect holdings("warm") == had and ended.exit_code != 0
@@ -1679,7 +1701,7 @@ test "a new name that fails holds up the delete of its source, or of either name
   with_pad(() => {
     leave_new_names()
     (solo, warm) = (obstruct("solo"), obstruct("warm"))
-    waiting = [("lead", "solo", solo), ("pad", "warm", warm), ("warm", "warm", warm)]
+    waiting = [("lead", "solo", solo), ("pad", "warm", warm), ("warm", "its rename from pad", warm)]
     for (name, failed, reason) in waiting {
       expect presets("delete {name}")
         == failure(1, "{name} is left as it is, since {failed} couldn't be taken in: {reason}")
