@@ -1946,3 +1946,19 @@ test "delete only takes in a name that's taken for a rename, and a second run de
     expect output("startup") == "pad: in step"
   })
 }
+
+fn held_up(name: Str, failed: Str, reason: Str) -> CommandResult {
+  failure(1, "{name} is left as it is, since {failed} couldn't be taken in: {reason}")
+}
+
+test "a change waits for a copy that can't be taken in" with scenarios {
+  scenarios.run(main, autostart: false, () => {
+    sound = "cutoff 9001 slew=40\nroute 9 pedal drive 777"
+    expect output("save pad", sound) == ""
+    under_old_firmware(["copy pad keep"])
+    reason = obstruct("keep")
+    ended = presets("change pad 'cutoff 2001'")
+    expect output("load keep") == sound
+    expect ended == held_up("pad", "keep", reason)
+  })
+}
