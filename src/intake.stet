@@ -130,6 +130,8 @@ spec fn Intake.tells_of_every_move(self) -> Bool {
 // Opens a bank to change one preset, and takes in every new name. Only that preset's own intake has
 // to succeed, or the change would be made to a coarse import, or to a sound that has been renamed.
 pub fn open_to_change(take folder: io.Folder, name: Name) -> Bank {
+  claim if succeeds { has_no_waiting_copy(name) }
+
   presets = bank.lock_to_edit(folder)
   taken = run(presets)
   if taken.disk_failure is some(message) {
@@ -151,6 +153,8 @@ pub fn open_to_change(take folder: io.Folder, name: Name) -> Bank {
 // Opens a bank to delete one preset, and takes in every new name. Unlike a save, a delete succeeds
 // on a full disk, so it waits for any name that failed and may have come from this preset.
 pub fn open_to_delete(take folder: io.Folder, name: Name) -> Bank {
+  claim if succeeds { has_no_waiting_copy(name) }
+
   presets = bank.lock_to_edit(folder)
   taken = run(presets)
 
@@ -171,6 +175,20 @@ pub fn open_to_delete(take folder: io.Folder, name: Name) -> Bank {
   }
 
   presets
+}
+
+// The name has no rich file, or else every new name was judged, and no copy that failed was to get
+// this preset's sound, from before or after its waiting edits.
+spec fn has_no_waiting_copy(name: Name) -> Bool {
+  last run(_) returned taken
+    and last Bank.read(_, name) returned files
+    and if files.record is some(record) {
+      taken.disk_failure is none and every failed, _ in taken.failures {
+        if failed != name and taken.origins.get(failed) is some(:copied(offer)) {
+          offer.sound != record.preset.sound and offer.sound != files.recover()?.preset.sound
+        }
+      }
+    }
 }
 
 fn may_be_source(files: Files, new_files: Files) -> Bool {

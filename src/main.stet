@@ -4,6 +4,7 @@ import io
 import system
 import ./bank { Name }
 import ./commands { Age }
+import ./intake
 import ./notation
 import ./old_firmware
 import ./preset { Preset }
@@ -100,6 +101,16 @@ claim before bank.Bank.move(_, former, moved, name, files) {
 claim before bank.Bank.discard(_, name, files, _) { last bank.Bank.read(_, name) returned files }
 
 claim before bank.Bank.delete(_, name, files) { last bank.Bank.read(_, name) returned files }
+
+// A preset is changed or deleted only once it's known that no waiting copy needs it. Any other save
+// is of a name with no rich file, or stores just what already loads.
+claim before bank.Bank.save(_, name, files, saved) {
+  files.record is none
+    or saved == files.recover()?.preset
+    or intake.open_to_change(_, name) returned _
+}
+
+claim before bank.Bank.delete(_, name, _) { intake.open_to_delete(_, name) returned _ }
 
 // No file in a bank can use up the memory, and so keep startup from the other presets.
 claim before io.Folder.read(_, _, max_bytes) { max_bytes <= 16 * 1024 * 1024 }

@@ -1066,11 +1066,11 @@ fn leave_new_names() {
   under_old_firmware(["change lead 'noise 10'"])
 }
 
-fn expect_new_names(solo: Str = lead) {
+fn expect_new_names() {
   expect holdings("pad") is none
   expect holdings("warm") == ["{rewired_pad}\n{rewired_listing("# ")}", pad]
   expect holdings("warm-2") == [rewired_pad]
-  expect holdings("solo") == [copy solo]
+  expect holdings("solo") == [lead]
 }
 
 test "load and earlier answer for new names as startup would leave them, and change no file"
@@ -1275,14 +1275,10 @@ test "wherever a command that takes in new names stops, each name loads the same
     command = each("startup", "save lead")
     _ = simulate(() => presets(command, "drive 5"))
 
-    // A save isn't held up by a copy that failed, and so may replace the sound that it was a copy
-    // of.
-    is_orphaned = files_of("solo")[0] is none and output("load lead") == "drive 5"
-    solo = if is_orphaned { "cutoff 1935\nroute 1 wheel drive 4030" } else { lead }
-    expect_new_names(solo)
+    expect_new_names()
     _ = output("startup")
     power_loss()
-    expect_new_names(solo)
+    expect_new_names()
     expect has_no_files("pad")
   })
 }
@@ -1960,5 +1956,37 @@ test "a change waits for a copy that can't be taken in" with scenarios {
     ended = presets("change pad 'cutoff 2001'")
     expect output("load keep") == sound
     expect ended == held_up("pad", "keep", reason)
+  })
+}
+
+const changes_to_pad: List<Text> = [
+  "save pad",
+  "change pad 'cutoff 2001'",
+  "dismiss pad",
+  "inherit pad lead",
+  "delete pad",
+]
+
+test "no command changes a waiting copy's source, or holds up another preset" with scenarios {
+  set_time_limit(120s)
+  with_pad(() => {
+    put_pad_in(each(Condition.in_step, :stale, :abandoned))
+    expect output("save lead", "drive 5005") == ""
+    under_old_firmware(
+      each<List<Text>>(
+        ["copy pad keep"],
+        ["copy pad keep", "change pad 'decay 3'"],
+        ["change pad 'decay 3'", "copy pad keep"],
+        ["rename pad keep"],
+      )
+    )
+    reason = obstruct("keep")
+    (source, had) = (files_of("pad"), holdings("keep"))
+    for command in changes_to_pad {
+      expect presets(command, "volume 5") == held_up("pad", "keep", reason)
+    }
+
+    expect (output("save bass", "volume 5"), output("change lead 'noise 1'")) == ("", "")
+    expect files_of("pad") == source and holdings("keep") == had
   })
 }
