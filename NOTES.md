@@ -31,6 +31,7 @@
     power cut.
 13. A preset that I later save under that name gets nothing from the deleted one.
 14. A command never changes a bank other than the one that it began with.
+15. The new firmware never changes or deletes the source of a copy that's waiting to be taken in.
 
 ## Other rules that a user would notice
 - The two formats (README.md) are what we assume of the instrument. So is an old firmware that has
@@ -60,15 +61,17 @@
   for it or its former name, and doesn't say "renamed" or "copied" if that had already taken effect.
 - `save`, `change`, `dismiss`, `inherit` and `delete` take in every new name first, even if they then
   fail for a missing preset or a mistaken line. No later startup reports those names as new.
-- If a new name can't be taken in, as on a full disk, `save`, `change`, `dismiss` and `inherit` fail
-  for that name and for the one that it was renamed from, and for no other. So changing the source of
-  a copy that failed can leave it to be imported. Startup reports, and leaves for next time, a preset
-  that the new name may have come from, if it has edits waiting or no whole companion.
+- A new name that can't be taken in may have come from any preset whose companion is equal to its
+  own, or was when that preset was saved, or whose sound reduces to it, before or after waiting edits.
+  Startup reports such a preset, and leaves it for next time, if folding its edits or making its
+  companion again could change what the new name is taken for.
+- Saving another preset that reduces to the same companion isn't held up, and makes a copy that's
+  waiting ambiguous. It's then imported, and `inherit` gives it its source's sound.
 - A rich file "can't be read" when the file is at fault: it's damaged, too large, not
   a file or not permitted. A read that the disk fails may work next time. So while there are new
   names and the disk fails to read any preset, none is taken in. Those names, and presets whose
-  companion is missing, can't be loaded or changed, and startup leaves edits waiting. The message
-  names the file, which can be moved away.
+  companion is missing, can't be loaded. No preset can be changed or deleted, and startup leaves edits
+  waiting. The message names the file, which can be moved away.
 - `inherit` is a fold of its own, after any that was waiting. It leaves SOURCE's waiting edits
   waiting. If it's run twice, the ambiguous routes that it finds are listed twice.
 - Only a fold that changes the sound makes an earlier sound, whichever command is first to meet the

@@ -66,6 +66,10 @@ So if `delete` is given a new name that's taken for a rename, it takes that in a
 It gives the former name, and exits with 1. Run it again to delete that preset. **There's no such
 warning once another command has taken the name in,** even a `delete` that was then killed.
 
+If a new name can't be taken in, as on a full disk, those five commands leave alone every preset that
+it may have come from. They say what holds it up, and exit with 1. The new name can't be changed
+either, but it can be deleted unless it's a rename. Saving under a name that has no files isn't held up.
+
 The source of a copy that you edited is never guessed. Name it, and the differences are folded into
 its sound. If that changes the copy's sound, the one that it had is its newest earlier sound.
 
@@ -199,6 +203,9 @@ Proved of the commands:
   after the last. The `old` commands and the removal of hidden temporary files are outside this.
 - Only `delete` deletes a preset, only under the name that it's given, and it succeeds only once
   that's done. It never deletes a preset that it has itself moved to that name.
+- A preset's sound or list is changed, or the preset deleted, only after a check that every new name
+  could be judged, and that no copy which failed was to get its sound, from before or after its
+  waiting edits. Finding the new names is only tested, and so is startup's leaving those edits waiting.
 - A preset moves only to a new name whose companion is the one that it's missing. Taking in a copy
   or an import replaces no rich file, and keeps the companion. That's checked on every call.
 - They take a rich file or a companion for missing only if nothing has its name. They use a preset's

@@ -43,8 +43,14 @@ fn held_up(name: Name, failed: Str, message: Str) -> bank.Trouble {
 
 // This reads no preset's rich file unless there may be a new name.
 fn survey(presets: Bank) -> Intake {
+  claim if succeeds { result.copies_fit() }
+
   var found = Intake {}, companions = Map<Name, Patch>()
   for name in presets.names_with_no_rich_file() {
+    invariant every seen, companion in companions {
+      found.new_names.get(seen)?.new_companion() == companion
+    }
+
     files = read_if_possible(presets, name) else continue
     companions[name] = files.new_companion() else continue
     found.new_names[name] = files
@@ -60,6 +66,14 @@ fn survey(presets: Bank) -> Intake {
 
   found.origins = sources.trace(companions)
   found
+}
+
+spec fn Intake.copies_fit(self) -> Bool {
+  every name, origin in @origins {
+    if origin is :copied(offer) {
+      @new_names.get(name)?.new_companion() == offer.sound.reduced()
+    }
+  }
 }
 
 // Returns none if the name's own files keep it from being read, which startup reports when it gets
@@ -104,7 +118,11 @@ pub fn look_up(presets: Bank, name: Name) -> Preset? {
 
 // A name that fails doesn't hold up the others.
 pub fn run(presets: Bank) -> Intake {
-  claim result.tells_of_every_move()
+  claim result.tells_of_every_move() and result.copies_fit()
+
+  // No failure is passed over.
+  claim result.disk_failure is not none or survey returned _
+  claim every take_in(_, name, _) failed { result.failures.has(name) }
 
   var found = survey(presets) catch e { return Intake { disk_failure: e.unquoted() } }
   for name, origin in found.origins {
@@ -127,31 +145,24 @@ spec fn Intake.tells_of_every_move(self) -> Bool {
   }
 }
 
-// Opens a bank to change one preset, and takes in every new name. Only that preset's own intake has
-// to succeed, or the change would be made to a coarse import, or to a sound that has been renamed.
+// Opens a bank to change one preset, and takes in every new name.
 pub fn open_to_change(take folder: io.Folder, name: Name) -> Bank {
   claim if succeeds { has_no_waiting_copy(name) }
 
   presets = bank.lock_to_edit(folder)
   taken = run(presets)
-  if taken.disk_failure is some(message) {
-    files = presets.read(name)
-    if files.new_companion() is not none or files.missing_companion() is not none {
-      fail held_up(name, "the new names", message)
-    }
-  }
+  files = presets.read(name)
+  if files == Files {} { return presets }
 
-  for new_name, message in taken.failures {
-    if new_name == name or taken.origins.get(new_name) == Origin.renamed(name) {
-      fail held_up(name, new_name, message)
-    }
-  }
+  // The change would be made to a coarse import.
+  if taken.failures.get(name) is some(message) { fail held_up(name, name, message) }
 
+  taken.check_not_a_source(name, files)
   presets
 }
 
-// Opens a bank to delete one preset, and takes in every new name. Unlike a save, a delete succeeds
-// on a full disk, so it waits for any name that failed and may have come from this preset.
+// Opens a bank to delete one preset, and takes in every new name. A copy that failed can itself be
+// deleted, which may be how the musician makes room.
 pub fn open_to_delete(take folder: io.Folder, name: Name) -> Bank {
   claim if succeeds { has_no_waiting_copy(name) }
 
@@ -165,37 +176,54 @@ pub fn open_to_delete(take folder: io.Folder, name: Name) -> Bank {
     fail held_up(name, "its rename from {former}", message)
   }
 
-  files = presets.read(name)
-  if taken.disk_failure is some(message) { fail held_up(name, "the new names", message) }
+  taken.check_not_a_source(name, presets.read(name))
+  presets
+}
 
-  for new_name, message in taken.failures {
-    if new_name != name and may_be_source(files, taken.new_names[new_name]) {
+// Fails if another name that wasn't taken in may have come from this preset.
+fn Intake.check_not_a_source(self, name: Name, files: Files) {
+  claim if succeeds and @copies_fit() { @spares(name, files) }
+
+  if @disk_failure is some(message) { fail held_up(name, "the new names", message) }
+  for new_name, message in @failures {
+    if new_name != name and may_be_source(files, @new_names[new_name]) {
       fail held_up(name, new_name, message)
     }
   }
+}
 
-  presets
+spec fn has_no_waiting_copy(name: Name) -> Bool {
+  last run(_) returned taken
+    and last Bank.read(_, name) returned files
+    and taken.spares(name, files)
 }
 
 // The name has no rich file, or else every new name was judged, and no copy that failed was to get
 // this preset's sound, from before or after its waiting edits.
-spec fn has_no_waiting_copy(name: Name) -> Bool {
-  last run(_) returned taken
-    and last Bank.read(_, name) returned files
-    and if files.record is some(record) {
-      taken.disk_failure is none and every failed, _ in taken.failures {
-        if failed != name and taken.origins.get(failed) is some(:copied(offer)) {
-          offer.sound != record.preset.sound and offer.sound != files.recover()?.preset.sound
-        }
+spec fn Intake.spares(self, name: Name, files: Files) -> Bool {
+  if files.record is some(record) {
+    @disk_failure is none and every failed, _ in @failures {
+      if failed != name and @origins.get(failed) is some(:copied(offer)) {
+        offer.sound != record.preset.sound and offer.sound != files.recover()?.preset.sound
       }
     }
+  }
 }
 
 fn may_be_source(files: Files, new_files: Files) -> Bool {
+  claim every sound: Sound {
+    if files.record is some(record) and new_files.new_companion() == sound.reduced() {
+      result or (sound != record.preset.sound and sound != files.recover()?.preset.sound)
+    }
+  }
+
   record = files.record else return false
-  [files.given(), record.preset.sound.reduced(), files.recover()?.preset.sound.reduced()].has(
-    new_files.new_companion()
-  )
+  [
+    files.given(),
+    files.companion.loaded(),
+    record.preset.sound.reduced(),
+    files.recover()?.preset.sound.reduced(),
+  ].has(new_files.new_companion())
 }
 
 fn take_in(presets: Bank, name: Name, origin: Origin) {

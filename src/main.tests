@@ -1128,7 +1128,8 @@ fn obstruct(name: Str) -> Text {
   "bank/{name}.pending-a: the folder isn't empty"
 }
 
-test "a new name that fails holds up a change only to itself or its former name" with scenarios {
+test "a new name that fails holds up a change only to itself or to where it came from"
+    with scenarios {
   with_pad(() => {
     leave_new_names()
     reason = obstruct("warm")
@@ -1141,9 +1142,10 @@ test "a new name that fails holds up a change only to itself or its former name"
     expect output("save lead", "drive 5") == ""
     expect_new_names()
 
-    _ = obstruct("late")
+    late = obstruct("late")
     under_old_firmware(["copy lead late"])
-    expect output("change lead 'noise 5'") == ""
+    expect presets("change lead 'noise 5'") == held_up("lead", "late", late)
+    expect output("change solo 'noise 5'") == ""
   })
 }
 
