@@ -1992,3 +1992,25 @@ test "no command changes a waiting copy's source, or holds up another preset" wi
     expect files_of("pad") == source and holdings("keep") == had
   })
 }
+
+// Takes away the permission to read a file, and returns the message that this causes.
+fn forbid(file: Str) -> Text {
+  file_details.chmod("bank/{file}", 0o000)
+  "bank/{file}: access is denied"
+}
+
+fn permit(file: Str) { file_details.chmod("bank/{file}", 0o644) }
+
+test "a copy isn't spoiled while it or its source may not be read" with scenarios {
+  with_pad(() => {
+    expect output("save lead", lead) == ""
+    under_old_firmware(["copy pad keep"])
+    (file, command, name) =
+      each(("pad.preset", "change lead 'noise 1'", "lead"), ("keep.pat", "delete pad", "pad"))
+    reason = forbid(file)
+    ended = presets(command)
+    permit(file)
+    expect holdings("keep") == [pad]
+    expect ended == held_up(name, "the new names", reason)
+  })
+}
