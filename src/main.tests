@@ -2014,3 +2014,55 @@ test "a copy isn't spoiled while it or its source may not be read" with scenario
     expect ended == held_up(name, "the new names", reason)
   })
 }
+
+test "whichever file may not be read, no command changes a thing while there are new names"
+    with scenarios {
+  set_time_limit(120s)
+  with_pad(() => {
+    leave_new_names()
+    expect output("old change bass 'drive 10'") == ""
+    before = contents_of("bank")
+    file = each(before.map(((name, _)) => name))
+    reason = forbid(file)
+    for name in ["pad", "warm", "lead", "solo"] {
+      for command in [
+        "save {name}",
+        "change {name} 'noise 1'",
+        "dismiss {name}",
+        "inherit {name} bass",
+        "delete {name}",
+      ] {
+        is_own = file.starts_with("{name}.")
+        expect presets(command, "volume 5")
+          == if is_own { failure(1, reason) } else { held_up(name, "the new names", reason) }
+      }
+    }
+
+    expect presets("load warm") == failure(1, reason)
+    started = presets("startup")
+    expect started.exit_code == 1 and started.stderr.starts_with("presets: {reason}\n")
+    permit(file)
+    expect contents_of("bank") == before
+
+    _ = forbid(file)
+    expect output("save fresh", "volume 5") == ""
+    permit(file)
+    _ = output("startup")
+    expect_new_names()
+  })
+}
+
+test "a file that may not be read holds up nothing without a new name, or beside a link"
+    with scenarios {
+  with_pad(() => {
+    expect output("save lead", lead) == ""
+    _ = forbid("lead.preset")
+    expect output("change pad 'noise 5'") == ""
+
+    io.remove("bank/lead.pat")
+    link("lead.pat", "pad.pat")
+    under_old_firmware(["copy pad keep"])
+    expect presets("delete pad") == deleted("pad")
+    expect holdings("keep") == ["noise 5\n{pad}"]
+  })
+}
