@@ -54,7 +54,7 @@
 - So copying a companion and deleting the original is a rename, and a rename with an edit is an
   import, beside which the former name comes back.
 - A preset whose interrupted save found no companion gave the old firmware none, so nothing is a
-  rename of it. A preset whose companion isn't a file or isn't permitted isn't matched either.
+  rename of it. A preset whose companion isn't a file isn't matched either.
 - A renamed preset offers its sound to copies under its new name, and takes that name's place in
   the order.
 - If taking in a name stops partway, the next startup may report a discarded or an interrupted save
@@ -67,9 +67,9 @@
   companion again could change what the new name is taken for.
 - Saving another preset that reduces to the same companion isn't held up, and makes a copy that's
   waiting ambiguous. It's then imported, and `inherit` gives it its source's sound.
-- A rich file "can't be read" when the file is at fault: it's damaged, too large, not
-  a file or not permitted. A read that the disk fails may work next time. So while there are new
-  names and the disk fails to read any preset, none is taken in. Those names, and presets whose
+- A rich file "can't be read" when the file is at fault: it's damaged, too large or not a file. A read
+  that the disk fails, or that isn't permitted, may work next time. So while there may be new names
+  and such a read of any rich file or companion fails, none is taken in. Those names, and presets whose
   companion is missing, can't be loaded. No preset can be changed or deleted, and startup leaves edits
   waiting. The message names the file, which can be moved away.
 - `inherit` is a fold of its own, after any that was waiting. It leaves SOURCE's waiting edits

@@ -68,7 +68,9 @@ warning once another command has taken the name in,** even a `delete` that was t
 
 If a new name can't be taken in, as on a full disk, those five commands leave alone every preset that
 it may have come from. They say what holds it up, and exit with 1. The new name can't be changed
-either, but it can be deleted unless it's a rename. Saving under a name that has no files isn't held up.
+either, but it can be deleted unless it's a rename. If the disk fails to read a preset's file, or
+you aren't permitted to, no new name is taken in, and any that's waiting holds up every preset. Saving
+under a name that has no files is never held up.
 
 The source of a copy that you edited is never guessed. Name it, and the differences are folded into
 its sound. If that changes the copy's sound, the one that it had is its newest earlier sound.

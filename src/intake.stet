@@ -14,13 +14,13 @@ pub data Intake {
   origins: Map<Name, Origin> = Map(),
   failures: Map<Name, Text> = Map(),  // why each name that failed wasn't taken in
   failed_companions: Map<Patch, Name> = Map(),
-  disk_failure: Text? = none,  // why no name could be judged at all
+  read_failure: Text? = none,  // why no name could be judged at all
 }
 
 // Fails if bringing this preset into step could change what a name that's still new is taken for.
 pub fn Intake.check_not_needed(self, name: Name, files: Files) {
   needed_for = companion_at_stake(files) else return
-  if @disk_failure is some(message) { fail held_up(name, "the new names", message) }
+  if @read_failure is some(message) { fail held_up(name, "the new names", message) }
   if @failed_companions.get(needed_for) is some(failed) {
     fail held_up(name, failed, @failures[failed])
   }
@@ -77,12 +77,13 @@ spec fn Intake.copies_fit(self) -> Bool {
 }
 
 // Returns none if the name's own files keep it from being read, which startup reports when it gets
-// there. A failing disk says nothing about them, and leaving the name out could lose a rename.
+// there. A failing disk or a missing permission says nothing about what they hold, and leaving the
+// name out could lose a rename or a copy.
 fn read_if_possible(presets: Bank, name: Name) -> Files? {
   presets.read(name) catch e {
     match e {
       bank.Trouble(_) => none
-      io.Error(failure) if failure.reason is :denied | :invalid | :is_folder | :not_file => none
+      io.Error(failure) if failure.reason is :invalid | :is_folder | :not_file => none
       io.Error(failure) => fail failure
     }
   }
@@ -121,10 +122,10 @@ pub fn run(presets: Bank) -> Intake {
   claim result.tells_of_every_move() and result.copies_fit()
 
   // No failure is passed over.
-  claim result.disk_failure is not none or survey returned _
+  claim result.read_failure is not none or survey returned _
   claim every take_in(_, name, _) failed { result.failures.has(name) }
 
-  var found = survey(presets) catch e { return Intake { disk_failure: e.unquoted() } }
+  var found = survey(presets) catch e { return Intake { read_failure: e.unquoted() } }
   for name, origin in found.origins {
     invariant found.tells_of_every_move()
 
@@ -184,7 +185,7 @@ pub fn open_to_delete(take folder: io.Folder, name: Name) -> Bank {
 fn Intake.check_not_a_source(self, name: Name, files: Files) {
   claim if succeeds and @copies_fit() { @spares(name, files) }
 
-  if @disk_failure is some(message) { fail held_up(name, "the new names", message) }
+  if @read_failure is some(message) { fail held_up(name, "the new names", message) }
   for new_name, message in @failures {
     if new_name != name and may_be_source(files, @new_names[new_name]) {
       fail held_up(name, new_name, message)
@@ -202,7 +203,7 @@ spec fn has_no_waiting_copy(name: Name) -> Bool {
 // this preset's sound, from before or after its waiting edits.
 spec fn Intake.spares(self, name: Name, files: Files) -> Bool {
   if files.record is some(record) {
-    @disk_failure is none and every failed, _ in @failures {
+    @read_failure is none and every failed, _ in @failures {
       if failed != name and @origins.get(failed) is some(:copied(offer)) {
         offer.sound != record.preset.sound and offer.sound != files.recover()?.preset.sound
       }

@@ -16,7 +16,7 @@ pub fn run(folder: Path) -> Report {
   presets = bank.lock_to_edit(io.Folder.open_to_edit(folder))
   taken = intake.run(presets)
   var report = Report {}
-  if taken.disk_failure is some(message) { report.failures.push(message) }
+  if taken.read_failure is some(message) { report.failures.push(message) }
   for name in presets.names() {
     visit(presets, name, taken, edit report) catch e {
       report.failures.push(bank.explain(() => fail e))
