@@ -1,13 +1,11 @@
 # Notes
 
 ## Open questions about the spec
-- Should `delete` remove files that can't be understood? Rule 6 says no. So it refuses a preset whose
-  rich file can't be read, and keeps a damaged companion as NAME.damaged-N, beside any earlier ones.
-  A damaged companion with no rich file isn't a preset, and is left as it is.
-- Should `delete` wait for a copy that can't be taken in? `save` doesn't, but on a full disk `save`
-  fails too, where `delete` would succeed and cost the copy its precision (rule 1). So it refuses a
-  preset that such a name may have come from, and any preset while the disk fails a read and there
-  are new names. The copy itself can be deleted, but not a rename, whose former name would come back.
+- Does rule 14 cover the `old` commands? They're to stay as they are, so I took it that it doesn't.
+  They go by paths and follow links, and one that runs as banks are switched can change the other.
+- Which bank does a `save` begin with if there's none yet? It makes one only once its sound has
+  arrived, so that a mistake leaves no folder. If one has appeared by then, as from another first
+  save, it saves there.
 
 ## Rules that must always hold
 1. A control or a route that I didn't touch under the old firmware keeps its full precision and its
@@ -39,8 +37,6 @@
   leaves other files alone, and never runs at the same time as the new one.
 - We also assume that it starts from a blank patch when it has no companion to load. So if a stopped
   save left it none, only what it then sets to something else is an edit.
-- A `save` begins before its sound has arrived. If there's no bank yet, it makes one once it has the
-  sound, or uses the one that has appeared, which another first save may have made.
 - A first save that stops may leave either firmware with no preset.
 - When a stale companion is edited, the edit wins for a control. For a route slot that the
   interrupted save changed too, the newer sound stays and the edit is listed as ambiguous.
@@ -60,7 +56,8 @@
 - If taking in a name stops partway, the next startup may report a discarded or an interrupted save
   for it or its former name, and doesn't say "renamed" or "copied" if that had already taken effect.
 - `save`, `change`, `dismiss`, `inherit` and `delete` take in every new name first, even if they then
-  fail for a missing preset or a mistaken line. No later startup reports those names as new.
+  fail for a missing preset, or `change` for a mistaken line. No later startup reports those names as
+  new. A `save` whose sound has a mistake changes nothing.
 - A new name that can't be taken in may have come from any preset whose companion is equal to its
   own, or was when that preset was saved, or whose sound reduces to it, before or after waiting edits.
   Startup reports such a preset, and leaves it for next time, if folding its edits or making its
@@ -114,6 +111,8 @@
 - A name has to leave room for ".pending-a", so on most disks it has at most 245 bytes. A companion
   with a longer one is reported, and isn't imported.
 - Only symbolic links are refused. A hard link counts as a file of its own.
+- `delete` refuses a preset whose rich file can't be read, and keeps a damaged companion as
+  NAME.damaged-N. A damaged companion with no rich file isn't a preset, and is left as it is.
 - A preset that was renamed is deleted by its new name. Its copies are presets of their own, and stay.
 - A `delete` that stops leaves the preset gone, or with all that it had but perhaps its companion,
   which then counts as deleted under the old firmware. Running it again finishes the job.

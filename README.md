@@ -234,7 +234,8 @@ Only tested:
 - That each new name gets the first rule that fits, which is compared with a slow model. That taking
   in new names, wherever it stops, changes nothing that `load` or `earlier` prints for any name.
   That `inherit` leaves its source alone. test/many.py starts 5,000 renamed presets.
-- Which presets `delete` accepts and refuses. That a delete outlasts a power cut, saves waiting
+- Which presets `delete` accepts and refuses, and that nothing else is held up. What a link, or a file
+  that isn't permitted, does and doesn't hold up, and what's said of it. That a delete outlasts a power cut, saves waiting
   edits first, works on a full disk, and changes nothing that another name loads. The simulated
   machine and test/kill.py stop it at each step.
 - That a renamed preset's former name doesn't come back after a delete. It does come back if the

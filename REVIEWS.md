@@ -1,5 +1,9 @@
 # Reviews
 
+Nothing below is still open. The link and the replaced bank are fixed, and NOTES.md now says what a
+mistaken `save` does. The owner had the first review's questions 1 and 2 changed, and the second's
+question 2, and settled the others as built.
+
 ## 2027-01-08, at a603999
 
 Tried on the built program:
