@@ -212,12 +212,6 @@ spec fn Intake.spares(self, name: Name, files: Files) -> Bool {
 }
 
 fn may_be_source(files: Files, new_files: Files) -> Bool {
-  claim every sound: Sound {
-    if files.record is some(record) and new_files.new_companion() == sound.reduced() {
-      result or (sound != record.preset.sound and sound != files.recover()?.preset.sound)
-    }
-  }
-
   record = files.record else return false
   [
     files.given(),
