@@ -59,16 +59,16 @@
   fail for a missing preset, or `change` for a mistaken line. No later startup reports those names as
   new. A `save` whose sound has a mistake changes nothing.
 - A new name that can't be taken in may have come from any preset whose companion is equal to its
-  own, or was when that preset was saved, or whose sound reduces to it, before or after waiting edits.
-  Startup reports such a preset, and leaves it for next time, if folding its edits or making its
-  companion again could change what the new name is taken for.
+  own, or was when that preset was saved, or whose sound reduces to it, before or after waiting
+  edits. Startup reports such a preset, and leaves it for next time, if folding its edits or making
+  its companion again could change what the new name is taken for.
 - Saving another preset that reduces to the same companion isn't held up, and makes a copy that's
   waiting ambiguous. It's then imported, and `inherit` gives it its source's sound.
-- A rich file "can't be read" when the file is at fault: it's damaged, too large or not a file. A read
-  that the disk fails, or that isn't permitted, may work next time. So while there may be new names
-  and such a read of any rich file or companion fails, none is taken in. Those names, and presets whose
-  companion is missing, can't be loaded. No preset can be changed or deleted, and startup leaves edits
-  waiting. The message names the file, which can be moved away.
+- A rich file "can't be read" when the file is at fault: it's damaged, too large or not a file. A
+  read that the disk fails, or that isn't permitted, may work next time. So while there may be new
+  names and such a read of any rich file or companion fails, none is taken in. Those names, and
+  presets whose companion is missing, can't be loaded. No preset can be changed or deleted, and
+  startup leaves edits waiting. The message names the file, which can be moved away.
 - `inherit` is a fold of its own, after any that was waiting. It leaves SOURCE's waiting edits
   waiting. If it's run twice, the ambiguous routes that it finds are listed twice.
 - Only a fold that changes the sound makes an earlier sound, whichever command is first to meet the
@@ -98,8 +98,8 @@
 - A slew is 0 to 65535 ms.
 - A damaged companion is kept as NAME.damaged-N, and made again from the rich preset. With no rich
   preset, startup reports it and leaves it.
-- A rich file that can't be read is reported, and none of that preset's files change.
-  Move it away, and the companion is imported, with no earlier sounds.
+- A rich file that can't be read is reported, and none of that preset's files change. Move it away,
+  and the companion is imported, with no earlier sounds.
 - A rich file from before there were earlier sounds loads with none. A release from that time
   refuses, and leaves alone, any rich file that this one has saved.
 - A rich file of more than 16 MiB can't be read. That has room for eight earlier sounds and over

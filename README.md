@@ -62,15 +62,15 @@ rename. A rich file that can't be read is never matched, and a name that has a r
 as usual, even if another patch was copied over it. `save`, `change`, `dismiss`, `inherit` and
 `delete` first take in every new name, silently.
 
-So if `delete` is given a new name that's taken for a rename, it takes that in and deletes nothing.
+If `delete` is given a new name that's taken for a rename, it takes that in and deletes nothing.
 It gives the former name, and exits with 1. Run it again to delete that preset. **There's no such
 warning once another command has taken the name in,** even a `delete` that was then killed.
 
-If a new name can't be taken in, as on a full disk, those five commands leave alone every preset that
-it may have come from. They say what holds it up, and exit with 1. The new name can't be changed
-either, but it can be deleted unless it's a rename. If the disk fails to read a preset's file, or
-you aren't permitted to, no new name is taken in, and any that's waiting holds up every preset. Saving
-under a name that has no files is never held up.
+If a new name can't be taken in, as on a full disk, those five commands leave alone every preset
+that it may have come from. They say what holds it up, and exit with 1. The new name can't be
+changed either, but it can be deleted unless it's a rename. If the disk fails to read a preset's
+file, or you aren't permitted to, no new name is taken in, and any that's waiting holds up every
+preset. Saving under a name that has no files is never held up.
 
 The source of a copy that you edited is never guessed. Name it, and the differences are folded into
 its sound. If that changes the copy's sound, the one that it had is its newest earlier sound.
@@ -205,13 +205,14 @@ Proved of the commands:
   after the last. The `old` commands and the removal of hidden temporary files are outside this.
 - Only `delete` deletes a preset, only under the name that it's given, and it succeeds only once
   that's done. It never deletes a preset that it has itself moved to that name.
-- A preset's sound or list is changed, or the preset deleted, only after a check that every new name
-  could be judged, and that no copy which failed was to get its sound, from before or after its
-  waiting edits. Finding the new names is only tested, and so is startup's leaving those edits waiting.
+- A preset is changed or deleted only after a check that no failed read kept the new names from
+  being judged, and that no copy which failed was to get its sound, from before or after its waiting
+  edits. Finding the new names is only tested. So is that startup leaves those edits waiting if a
+  copy needs that.
 - A preset moves only to a new name whose companion is the one that it's missing. Taking in a copy
   or an import replaces no rich file, and keeps the companion. That's checked on every call.
-- They take a rich file or a companion for missing only if nothing has its name. They use a preset's
-  files only if neither was a symbolic link when they looked.
+- They take a rich file or a companion for missing only if nothing has its name. The new firmware
+  uses a preset's files only if neither was a symbolic link when it looked.
 - Every save keeps the whole list of ambiguous routes, except in a `dismiss` of that preset, which
   keeps the sound, and has printed the list by then. Apart from new names, startup saves just the
   preset that it recovered, and `load` changes no file.
@@ -234,8 +235,9 @@ Only tested:
 - That each new name gets the first rule that fits, which is compared with a slow model. That taking
   in new names, wherever it stops, changes nothing that `load` or `earlier` prints for any name.
   That `inherit` leaves its source alone. test/many.py starts 5,000 renamed presets.
-- Which presets `delete` accepts and refuses, and that nothing else is held up. What a link, or a file
-  that isn't permitted, does and doesn't hold up, and what's said of it. That a delete outlasts a power cut, saves waiting
+- That no other preset is held up. What a link, or a file that isn't permitted, does and doesn't
+  hold up, and what's said of it.
+- Which presets `delete` accepts and refuses. That a delete outlasts a power cut, saves waiting
   edits first, works on a full disk, and changes nothing that another name loads. The simulated
   machine and test/kill.py stop it at each step.
 - That a renamed preset's former name doesn't come back after a delete. It does come back if the
