@@ -1622,13 +1622,20 @@ test "wherever delete stops, the preset has all that it had or is gone, and a se
     condition = each(Condition.all)
     put_pad_in(condition)
     (had, companion) = (holdings("pad"), presets("old load pad"))
+    rich = read_file_bytes("bank/pad.preset")
     ended = simulate(() => presets("delete pad"))
 
     power_loss()
     is_gone = holdings("pad") is none
     if ended.exit_code == 0 { expect is_gone }
     if not is_gone {
-      expect holdings("pad") == had
+      // Edits that there was no room to save go with the companion.
+      had_no_room = Disk.write_at.calls.any(call => call.result is some(:failed(:full)))
+      if had_no_room and read_file_bytes("bank/pad.pat") is none {
+        expect read_file_bytes("bank/pad.preset") == rich
+      } else {
+        expect holdings("pad") == had
+      }
 
       // Saving the edits to a stale companion also brings that up to date.
       if not [companion, no_preset("pad")].has(presets("old load pad")) {
@@ -1642,6 +1649,18 @@ test "wherever delete stops, the preset has all that it had or is gone, and a se
     expect_gone("pad")
     expect presets("startup") == CommandResult {}
     if condition is :torn { expect kept_companions() == ["torn"] }
+  })
+}
+
+test "a delete that has no room to save waiting edits, and then stops, has deleted only those"
+    with scenarios {
+  with_pad(() => {
+    put_pad_in(:stale)
+    saved = holdings("pad")
+    under_old_firmware(["change pad 'noise 10'"])
+    faults = "cut_short(file_write, 2), error(Disk.sync_yielding, 5, failed(other))"
+    expect simulate(replay: faults, () => presets("delete pad")).exit_code == 1
+    expect holdings("pad") == saved
   })
 }
 
