@@ -38,9 +38,12 @@ assert report == [f"q{n:04}: renamed from p{n:04} under the old firmware" for n 
 assert len(os.listdir(bank)) == 2 * COUNT
 assert renaming < 2 * importing + 1, (renaming, importing)
 
-# A delete takes in every new name first, and removes just the one preset.
+# A delete takes in every new name first, warns of its own, and then removes just the one preset.
 for number in range(COUNT):
     (bank / f"q{number:04}.pat").rename(bank / f"r{number:04}.pat")
 
-assert subprocess.check_output([os.environ["PROGRAM"], bank, "delete", "r0000"]) == b"r0000: deleted\n"
+delete = [os.environ["PROGRAM"], bank, "delete", "r0000"]
+warned = subprocess.run(delete, capture_output=True)
+assert (warned.returncode, warned.stdout) == (1, b"") and b"q0000" in warned.stderr
+assert subprocess.check_output(delete) == b"r0000: deleted\n"
 assert startup(bank)[0] == [f"r{number:04}: in step" for number in range(1, COUNT)]
