@@ -1980,6 +1980,42 @@ test "a change waits for a copy that can't be taken in" with scenarios {
   })
 }
 
+test "startup makes a damaged companion again, but not while a copy of it is waiting"
+    with scenarios {
+  scenarios.run(main, autostart: false, () => {
+    sound = """
+      cutoff 9001 slew=40
+      resonance 3003
+      route 1 lfo pitch 301 via=wheel
+      route 9 pedal drive 777
+      """
+    expect output("save pad", sound) == ""
+    under_old_firmware(["change pad 'cutoff 100' 'route 1 lfo shape 2'"])
+    expect output("dismiss pad") == rewired_listing("dismissing: ")
+
+    write_file("bank/pad.pat", "torn")
+    write_file("bank/bass.pending-a", "PA")
+    expect presets("startup") == CommandResult {
+      stdout: "bass: discarded a save that stopped before it took effect\npad: {restored}\n",
+      stderr: "presets: a damaged companion was kept as pad.damaged-1\n",
+    }
+
+    expect output("old load pad") == "cutoff 100\nresonance 23\nroute 1 lfo shape 2"
+
+    under_old_firmware(["copy pad keep"])
+    reason = obstruct("keep")
+    expect presets("startup") == CommandResult { ..failure(1, reason), stdout: "pad: in step\n" }
+
+    write_file("bank/pad.pat", "torn again")
+    expect presets("startup") == CommandResult {
+      exit_code: 1,
+      stderr: failure(1, reason).stderr + held_up("pad", "keep", reason).stderr,
+    }
+
+    expect read_file("bank/pad.pat") == "torn again"
+  })
+}
+
 const changes_to_pad: List<Text> = [
   "save pad",
   "change pad 'cutoff 2001'",
