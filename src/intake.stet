@@ -3,6 +3,7 @@
 // from.
 import io
 import ./bank { Bank, Name }
+import ./hold_ups { held_up }
 import ./origins { Origin, Sources }
 import ./patch { Patch }
 import ./preset { Preset }
@@ -13,32 +14,11 @@ pub data Intake {
   new_names: Map<Name, Files> = Map(),  // as they were found
   origins: Map<Name, Origin> = Map(),
   failures: Map<Name, Text> = Map(),  // why each name that failed wasn't taken in
-  failed_companions: Map<Patch, Name> = Map(),
-  read_failure: Text? = none,  // why no name could be judged at all
-}
+  read_failure: Text? = none,         // why no name could be judged at all
 
-// Fails if bringing this preset into step could change what a name that's still new is taken for.
-pub fn Intake.check_not_needed(self, name: Name, files: Files) {
-  needed_for = companion_at_stake(files) else return
-  if @read_failure is some(message) { fail held_up(name, "the new names", message) }
-  if @failed_companions.get(needed_for) is some(failed) {
-    fail held_up(name, failed, @failures[failed])
-  }
-}
-
-fn companion_at_stake(files: Files) -> Patch? {
-  record = files.record else return files.new_companion()
-
-  // Making a companion again decides whether the preset can have been renamed.
-  if files.companion is not :whole(_) { return files.given() }
-
-  // A fold ends the offer of the sound from before it.
-  if files.recover()?.preset.sound == record.preset.sound { return none }
-  record.preset.sound.reduced()
-}
-
-fn held_up(name: Name, failed: Str, message: Str) -> bank.Trouble {
-  :held_up("{name} is left as it is, since {failed} couldn't be taken in: {message}")
+  // This is an index of `failures`. Startup asks about every preset, and on a full disk thousands
+  // of names may have failed, so it can't search them each time.
+  failed_by_companion: Map<Patch, Name> = Map(),
 }
 
 // This reads no preset's rich file unless there may be a new name.
@@ -68,10 +48,23 @@ fn survey(presets: Bank) -> Intake {
   found
 }
 
-spec fn Intake.copies_fit(self) -> Bool {
+pub spec fn Intake.copies_fit(self) -> Bool {
   every name, origin in @origins {
     if origin is :copied(offer) {
       @new_names.get(name)?.new_companion() == offer.sound.reduced()
+    }
+  }
+}
+
+// The name has no rich file, or else every new name was judged, and no copy that failed was to get
+// this preset's sound, from before or after its waiting edits. This judges the commands' rule in
+// hold_ups.stet, so it uses none of that code.
+pub spec fn Intake.spares(self, name: Name, files: Files) -> Bool {
+  if files.record is some(record) {
+    @read_failure is none and every failed, _ in @failures {
+      if failed != name and @origins.get(failed) is some(:copied(offer)) {
+        offer.sound != record.preset.sound and offer.sound != files.recover()?.preset.sound
+      }
     }
   }
 }
@@ -132,7 +125,7 @@ pub fn run(presets: Bank) -> Intake {
     take_in(presets, name, origin) catch e {
       found.failures[name] = bank.explain(() => fail e)
       if found.new_names[name].new_companion() is some(companion) {
-        found.failed_companions[companion] = name
+        found.failed_by_companion[companion] = name
       }
     }
   }
@@ -156,9 +149,9 @@ pub fn open_to_change(take folder: io.Folder, name: Name) -> Bank {
   if files == Files {} { return presets }
 
   // The change would be made to a coarse import.
-  if taken.failures.get(name) is some(message) { fail held_up(name, name, message) }
+  if taken.failures.get(name) is some(message) { fail held_up(name, :new_name(name), message) }
 
-  taken.check_not_a_source(name, files)
+  hold_ups.check_command_may_change(taken, name, files)
   presets
 }
 
@@ -174,51 +167,17 @@ pub fn open_to_delete(take folder: io.Folder, name: Name) -> Bank {
   // either way.
   if taken.origins.get(name) is some(:renamed(former)) {
     message = taken.failures.get(name) else fail bank.Trouble.just_renamed(name, former)
-    fail held_up(name, "its rename from {former}", message)
+    fail held_up(name, :rename_from(former), message)
   }
 
-  taken.check_not_a_source(name, presets.read(name))
+  hold_ups.check_command_may_change(taken, name, presets.read(name))
   presets
-}
-
-// Fails if another name that wasn't taken in may have come from this preset.
-fn Intake.check_not_a_source(self, name: Name, files: Files) {
-  claim if succeeds and @copies_fit() { @spares(name, files) }
-
-  if @read_failure is some(message) { fail held_up(name, "the new names", message) }
-  for new_name, message in @failures {
-    if new_name != name and may_be_source(files, @new_names[new_name]) {
-      fail held_up(name, new_name, message)
-    }
-  }
 }
 
 spec fn has_no_waiting_copy(name: Name) -> Bool {
   last run(_) returned taken
     and last Bank.read(_, name) returned files
     and taken.spares(name, files)
-}
-
-// The name has no rich file, or else every new name was judged, and no copy that failed was to get
-// this preset's sound, from before or after its waiting edits.
-spec fn Intake.spares(self, name: Name, files: Files) -> Bool {
-  if files.record is some(record) {
-    @read_failure is none and every failed, _ in @failures {
-      if failed != name and @origins.get(failed) is some(:copied(offer)) {
-        offer.sound != record.preset.sound and offer.sound != files.recover()?.preset.sound
-      }
-    }
-  }
-}
-
-fn may_be_source(files: Files, new_files: Files) -> Bool {
-  record = files.record else return false
-  [
-    files.given(),
-    files.companion.loaded(),
-    record.preset.sound.reduced(),
-    files.recover()?.preset.sound.reduced(),
-  ].has(new_files.new_companion())
 }
 
 fn take_in(presets: Bank, name: Name, origin: Origin) {

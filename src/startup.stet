@@ -2,6 +2,7 @@
 import io
 import printf
 import ./bank { Bank, Name }
+import ./hold_ups
 import ./intake { Intake }
 import ./notation
 import ./origins { Origin }
@@ -79,7 +80,7 @@ fn settle(presets: Bank, name: Name, taken: Intake, edit report: Report) {
   }
 
   if found.verdict is not :in_step {
-    taken.check_not_needed(name, files)
+    hold_ups.check_startup_may_save(taken, name, files)
     presets.save(name, files, found.preset)
   }
 
