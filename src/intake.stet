@@ -1,15 +1,15 @@
 // Takes in new names, which are whole companions that have no rich file. This comes before any
 // other change to a bank, since a save, or a companion that's made again, can hide where one came
-// from.
+// from. hold_ups.stet says what has to wait if one fails.
 import io
 import ./bank { Bank, Name }
-import ./hold_ups { held_up }
 import ./origins { Origin, Sources }
 import ./patch { Patch }
 import ./preset { Preset }
 import ./recovery { Files }
 import ./sound { Sound }
 
+// The new names that a command found, and what became of them.
 pub data Intake {
   new_names: Map<Name, Files> = Map(),  // as they were found
   origins: Map<Name, Origin> = Map(),
@@ -21,8 +21,9 @@ pub data Intake {
   failed_by_companion: Map<Patch, Name> = Map(),
 }
 
-// This reads no preset's rich file unless there may be a new name.
-fn survey(presets: Bank) -> Intake {
+// Finds the new names and their origins, and changes no file. This reads no preset's rich file
+// unless there may be a new name.
+pub fn survey(presets: Bank) -> Intake {
   claim if succeeds { result.copies_fit() }
 
   var found = Intake {}, companions = Map<Name, Patch>()
@@ -82,35 +83,7 @@ fn read_if_possible(presets: Bank, name: Name) -> Files? {
   }
 }
 
-// Returns the preset that startup would leave under this name, and changes no file.
-pub fn look_up(presets: Bank, name: Name) -> Preset? {
-  // A name that has a rich file loads just what its own files hold, unless it has been renamed.
-  claim if succeeds {
-    any Bank.read(_, read_name) returned files {
-      read_name == name
-        and (result == files.recover()?.preset
-          or files.new_companion() is not none
-          or (files.companion is :missing and result is none))
-    }
-  }
-
-  files = presets.read(name)
-
-  // Only a new name, or a preset whose companion is missing, depends on the rest of the bank.
-  if files.new_companion() is not none {
-    match survey(presets).origins.get(name) {
-      some(:renamed(former)) => return presets.read(former).recover()?.preset
-      some(:copied(offer)) => return Preset { sound: offer.sound }
-      some(:imported(_)) | none => {}
-    }
-  } else if files.missing_companion() is not none {
-    if survey(presets).origins.any((_, origin) => origin == :renamed(name)) { return none }
-  }
-
-  files.recover()?.preset
-}
-
-// A name that fails doesn't hold up the others.
+// Takes in every new name. One that fails doesn't hold up the others.
 pub fn run(presets: Bank) -> Intake {
   claim result.tells_of_every_move() and result.copies_fit()
 
@@ -137,47 +110,6 @@ spec fn Intake.tells_of_every_move(self) -> Bool {
   every moved: Name {
     @origins.get(moved) is some(:renamed(_)) or Bank.move(name: moved) never called
   }
-}
-
-// Opens a bank to change one preset, and takes in every new name.
-pub fn open_to_change(take folder: io.Folder, name: Name) -> Bank {
-  claim if succeeds { has_no_waiting_copy(name) }
-
-  presets = bank.lock_to_edit(folder)
-  taken = run(presets)
-  files = presets.read(name)
-  if files == Files {} { return presets }
-
-  // The change would be made to a coarse import.
-  if taken.failures.get(name) is some(message) { fail held_up(name, :new_name(name), message) }
-
-  hold_ups.check_command_may_change(taken, name, files)
-  presets
-}
-
-// Opens a bank to delete one preset, and takes in every new name. A copy that failed can itself be
-// deleted, which may be how the musician makes room.
-pub fn open_to_delete(take folder: io.Folder, name: Name) -> Bank {
-  claim if succeeds { has_no_waiting_copy(name) }
-
-  presets = bank.lock_to_edit(folder)
-  taken = run(presets)
-
-  // A rename is only a guess. One that failed may have taken effect, so the former name is given
-  // either way.
-  if taken.origins.get(name) is some(:renamed(former)) {
-    message = taken.failures.get(name) else fail bank.Trouble.just_renamed(name, former)
-    fail held_up(name, :rename_from(former), message)
-  }
-
-  hold_ups.check_command_may_change(taken, name, presets.read(name))
-  presets
-}
-
-spec fn has_no_waiting_copy(name: Name) -> Bool {
-  last run(_) returned taken
-    and last Bank.read(_, name) returned files
-    and taken.spares(name, files)
 }
 
 fn take_in(presets: Bank, name: Name, origin: Origin) {

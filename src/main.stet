@@ -4,7 +4,6 @@ import io
 import system
 import ./bank { Name }
 import ./commands { Age }
-import ./intake
 import ./notation
 import ./old_firmware
 import ./preset { Preset }
@@ -107,10 +106,10 @@ claim before bank.Bank.delete(_, name, files) { last bank.Bank.read(_, name) ret
 claim before bank.Bank.save(_, name, files, saved) {
   files.record is none
     or saved == files.recover()?.preset
-    or intake.open_to_change(_, name) returned _
+    or commands.open_to_change(_, name) returned _
 }
 
-claim before bank.Bank.delete(_, name, _) { intake.open_to_delete(_, name) returned _ }
+claim before bank.Bank.delete(_, name, _) { commands.open_to_delete(_, name) returned _ }
 
 // No file in a bank can use up the memory, and so keep startup from the other presets.
 claim before io.Folder.read(_, _, max_bytes) { max_bytes <= 16 * 1024 * 1024 }
