@@ -12,6 +12,32 @@ fn is_name(text: Str) -> Bool {
   not (text.is_empty() or text.starts_with(".") or text.has('/'))
 }
 
+// The files that make up a preset. Each is called by the preset's name and its ending.
+table Kind  | ending: Str {
+  rich      | ".preset"
+  companion | ".pat"
+  pending_a | ".pending-a"
+  pending_b | ".pending-b"
+}
+
+fn Kind.file(self, name: Name) -> Text { "{name}{@ending}" }
+
+// Returns the name that a file belongs to, if it's of this kind.
+fn Kind.owner(self, file: Str) -> Name? { Name.of(try file.strip_suffix(@ending)) }
+
+fn rich_file(name: Name) -> Text { Kind.rich.file(name) }
+pub fn companion_file(name: Name) -> Text { Kind.companion.file(name) }
+
+fn pending_file(name: Name, side: Side) -> Text {
+  match side {
+    :a => Kind.pending_a.file(name)
+    :b => Kind.pending_b.file(name)
+  }
+}
+
+// A damaged companion that has been set aside is no part of a preset, so it has no Kind.
+fn damaged_file(name: Name, number: Int) -> Text { "{name}.damaged-{number}" }
+
 pub type Trouble =
   | unreadable_rich(Name)
   | linked(Name, List<Text>)    // These files of its are symbolic links.
@@ -23,7 +49,7 @@ pub type Trouble =
 pub fn Trouble.message(self) -> Text {
   match self {
     :unreadable_rich(name) =>
-      "{name}.preset is damaged or from a later firmware. Move it away to use the companion"
+      "{rich_file(name)} is damaged or from a later firmware. Move it away to use the companion"
     :linked(name, links) => {
       what = if links.size == 1 { "is a symbolic link" } else { "are symbolic links" }
       "{name} is left as it is, since {links.join(" and ")} {what}"
@@ -71,16 +97,13 @@ pub fn lock_to_edit(take folder: io.Folder) -> Bank {
   Bank { folder, _lock: lock }
 }
 
-fn companion_file(name: Name) -> Text { "{name}.pat" }
-fn rich_file(name: Name) -> Text { "{name}.preset" }
-fn pending_file(name: Name, side: Side) -> Text { "{name}.pending-{side.name}" }
-
 // Returns every name that has a preset's file, in order.
 pub fn Bank.names(self) -> List<Name> {
   var names = Set<Name>()
   for file in @folder.list_names() {
-    (stem, some("preset" | "pat" | "pending-a" | "pending-b")) = file.cut_last('.') else continue
-    if Name.of(stem) is some(name) { names.add(name) }
+    for kind in Kind.all {
+      if kind.owner(file) is some(name) { names.add(name) }
+    }
   }
 
   names.keys().sorted()
@@ -91,8 +114,8 @@ pub fn Bank.names_with_no_rich_file(self) -> List<Name> {
   files = Set.of(@folder.list_names())
   var names = List<Name>()
   for file in files {
-    stem = file.strip_suffix(".pat") else continue
-    if not files.has("{stem}.preset") and Name.of(stem) is some(name) { names.push(name) }
+    name = Kind.companion.owner(file) else continue
+    if not files.has(rich_file(name)) { names.push(name) }
   }
 
   names.sorted()
@@ -264,8 +287,8 @@ pub fn Bank.remove_temporary_files(self) {
 
 fn Bank.set_companion_aside(self, name: Name) {
   var number = 1
-  while @folder.exists("{name}.damaged-{number}") { number += 1 }
-  kept = "{name}.damaged-{number}"
+  while @folder.exists(damaged_file(name, number)) { number += 1 }
+  kept = damaged_file(name, number)
   @folder.rename_new(companion_file(name), kept)
   Log.line("presets: a damaged companion was kept as {kept}")
 }

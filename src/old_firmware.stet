@@ -44,4 +44,5 @@ fn read_after_restart(folder: Path, name: Name) -> Patch? {
   patch.decode(file)
 }
 
+// The real old firmware can't follow a change to bank.stet, so this spells out the ending itself.
 fn companion_path(folder: Path, name: Name) -> Path { "{folder}/{name}.pat" }

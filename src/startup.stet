@@ -73,7 +73,8 @@ fn settle(presets: Bank, name: Name, taken: Intake, edit report: Report) {
 
   found = files.recover() else {
     if files.companion is :damaged {
-      report.failures.push("{name}.pat is damaged, and has no rich preset to make it from")
+      file = bank.companion_file(name)
+      report.failures.push("{file} is damaged, and has no rich preset to make it from")
     }
 
     return
