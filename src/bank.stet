@@ -46,7 +46,7 @@ pub type Trouble =
   | just_renamed(Name, Name)    // A name to delete was taken for a rename of this other one.
   | held_up(Text)               // A preset has to wait for a new name that failed.
 
-pub fn Trouble.message(self) -> Text {
+fn Trouble.message(self) -> Text {
   match self {
     :unreadable_rich(name) =>
       "{rich_file(name)} is damaged or from a later firmware. Move it away to use the companion"
@@ -64,7 +64,8 @@ pub fn Trouble.message(self) -> Text {
   }
 }
 
-// Returns the message of a failure that has been caught, given as `() => fail e`.
+// Returns the message for anything that a bank's calls can fail with. A caught failure may be of
+// either type, but only a `fails` list can join two types, so pass it as `() => fail e`.
 pub fn explain(failure: fn() -> Text fails Trouble | io.Error) -> Text {
   failure() catch e {
     match e {

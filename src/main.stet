@@ -190,8 +190,7 @@ fn main() -> u8 {
       commands.NoPreset(missing) => complain(1, "there's no whole preset named {missing.name}")
       commands.TooFewEarlier(kept) =>
         complain(1, "{kept.name} has {kept.count.with_noun("earlier sound", "earlier sounds")}")
-      bank.Trouble(trouble) => complain(1, trouble.message())
-      io.Error(failure) => complain(1, failure.unquoted())
+      bank.Trouble(_) | io.Error(_) => complain(1, bank.explain(() => fail e))
     }
   }
 }
