@@ -1,4 +1,8 @@
 // presets BANK COMMAND
+//
+// The claims about every command are at the end of this file, apart from those in `run`, which
+// depend on the command. crash_proofs.stet is about a command that stops, and route_proofs.stet is
+// about what a fold does to routes. Any other claim is at the top of the function that it's about.
 import cli
 import io
 import system
@@ -37,90 +41,6 @@ type OldCommand =
 type Lines = List<Text> where it.size > 0
 
 Options is cli.Cli { bank as "BANK", command as "COMMAND" }
-
-// BANK may come to name another folder at any time. So the new firmware opens it just once, and
-// reaches every file through that handle, never by a path.
-claim never uses files except [
-  io.Folder.open_to_read,
-  io.Folder.open_to_edit,
-  io.Folder.open_or_create,
-  io.Folder.lock,
-  io.Folder.sync,
-  io.Folder.list_names,
-  io.Folder.exists,
-  io.Folder.stat,
-  io.Folder.read,
-  io.Folder.stage,
-  io.Folder.save,
-  io.Folder.rename,
-  io.Folder.rename_new,
-  io.Folder.remove,
-  old_firmware.load,
-  old_firmware.change,
-  old_firmware.duplicate,
-  old_firmware.rename,
-]
-
-claim before io.Folder.open_to_read(_) { not has_opened_bank() }
-claim before io.Folder.open_to_edit(_) { not has_opened_bank() }
-claim before io.Folder.open_or_create(_) { not has_opened_bank() }
-
-spec fn has_opened_bank() -> Bool {
-  io.Folder.open_to_read returned _
-    or io.Folder.open_to_edit returned _
-    or io.Folder.open_or_create returned _
-}
-
-// A preset's files change only by the steps of a save, a move, a discard or a delete, apart from
-// the stand-in's edits.
-claim never uses files except [
-  files.read,
-  io.Folder.open_to_edit,
-  io.Folder.open_or_create,
-  io.Folder.lock,
-  io.Folder.sync,
-  io.sync,
-  bank.Bank.save,
-  bank.Bank.move,
-  bank.Bank.discard,
-  bank.Bank.delete,
-  bank.Bank.remove_temporary_files,
-  old_firmware.change,
-  old_firmware.duplicate,
-  old_firmware.rename,
-]
-
-// Those are planned from what was just read, so a rich file that can't be read stops them all.
-claim before bank.Bank.save(_, name, files, _) { last bank.Bank.read(_, name) returned files }
-
-claim before bank.Bank.move(_, former, moved, name, files) {
-  last bank.Bank.read(_, former) returned moved and bank.Bank.read(_, name) returned files
-}
-
-claim before bank.Bank.discard(_, name, files, _) { last bank.Bank.read(_, name) returned files }
-
-claim before bank.Bank.delete(_, name, files) { last bank.Bank.read(_, name) returned files }
-
-// A preset is changed or deleted only once it's known that no waiting copy needs it. Any other save
-// is of a name with no rich file, or stores just what already loads.
-claim before bank.Bank.save(_, name, files, saved) {
-  files.record is none
-    or saved == files.recover()?.preset
-    or commands.open_to_change(_, name) returned _
-}
-
-claim before bank.Bank.delete(_, name, _) { commands.open_to_delete(_, name) returned _ }
-
-// No file in a bank can use up the memory, and so keep startup from the other presets.
-claim before io.Folder.read(_, _, max_bytes) { max_bytes <= 16 * 1024 * 1024 }
-claim before io.read(_, max_bytes) { max_bytes <= 16 * 1024 * 1024 }
-
-// Nothing is saved that's too large to be read again.
-claim before io.Folder.save(_, _, file) { file.size <= recovery.max_file_size }
-
-spec fn is_inherited(files: recovery.Files, saved: Preset) -> Bool {
-  files.recover() is some(had) and any source: Sound { saved == had.preset.inherited(source) }
-}
 
 fn run(folder: Path, command: Command) -> u8 {
   // Whichever command meets an edit, it saves the earlier sounds just as the fold left them. Only
@@ -164,6 +84,10 @@ fn run(folder: Path, command: Command) -> u8 {
   0
 }
 
+spec fn is_inherited(files: recovery.Files, saved: Preset) -> Bool {
+  files.recover() is some(had) and any source: Sound { saved == had.preset.inherited(source) }
+}
+
 fn repeats_a_name(command: Command) -> Bool {
   match command {
     :inherit(first, second) | :old(:copy(first, second) | :rename(first, second)) => first == second
@@ -194,3 +118,95 @@ fn main() -> u8 {
     }
   }
 }
+
+// Claims about the whole program have to be in this file. These are on four subjects.
+
+// 1. A command stays in one bank.
+//
+// BANK may come to name another folder at any time. So the new firmware opens it just once, and
+// reaches every file through that handle, never by a path. This list is of the ways to reach a
+// file at all, even to read it.
+claim never uses files except [
+  io.Folder.open_to_read,
+  io.Folder.open_to_edit,
+  io.Folder.open_or_create,
+  io.Folder.lock,
+  io.Folder.sync,
+  io.Folder.list_names,
+  io.Folder.exists,
+  io.Folder.stat,
+  io.Folder.read,
+  io.Folder.stage,
+  io.Folder.save,
+  io.Folder.rename,
+  io.Folder.rename_new,
+  io.Folder.remove,
+  old_firmware.load,
+  old_firmware.change,
+  old_firmware.duplicate,
+  old_firmware.rename,
+]
+
+claim before io.Folder.open_to_read(_) { not has_opened_bank() }
+claim before io.Folder.open_to_edit(_) { not has_opened_bank() }
+claim before io.Folder.open_or_create(_) { not has_opened_bank() }
+
+spec fn has_opened_bank() -> Bool {
+  io.Folder.open_to_read returned _
+    or io.Folder.open_to_edit returned _
+    or io.Folder.open_or_create returned _
+}
+
+// 2. Files change only by the steps that crash_proofs.stet is about.
+//
+// This list lets any file be read, and is of the ways to change one: a save, a move, a discard or a
+// delete, the removal of temporary files, and the stand-in's edits. The rest of it only opens,
+// locks or syncs the folder.
+claim never uses files except [
+  files.read,
+  io.Folder.open_to_edit,
+  io.Folder.open_or_create,
+  io.Folder.lock,
+  io.Folder.sync,
+  io.sync,
+  bank.Bank.save,
+  bank.Bank.move,
+  bank.Bank.discard,
+  bank.Bank.delete,
+  bank.Bank.remove_temporary_files,
+  old_firmware.change,
+  old_firmware.duplicate,
+  old_firmware.rename,
+]
+
+// The steps are planned from what was just read, so a rich file that can't be read stops them all.
+claim before bank.Bank.save(_, name, files, _) { last bank.Bank.read(_, name) returned files }
+
+claim before bank.Bank.move(_, former, moved, name, files) {
+  last bank.Bank.read(_, former) returned moved and bank.Bank.read(_, name) returned files
+}
+
+claim before bank.Bank.discard(_, name, files, _) { last bank.Bank.read(_, name) returned files }
+
+claim before bank.Bank.delete(_, name, files) { last bank.Bank.read(_, name) returned files }
+
+// 3. A copy that's waiting keeps its source.
+//
+// A preset is changed or deleted only once it's known that no waiting copy needs it. Any other save
+// is of a name with no rich file, or stores just what already loads.
+claim before bank.Bank.save(_, name, files, saved) {
+  files.record is none
+    or saved == files.recover()?.preset
+    or commands.open_to_change(_, name) returned _
+}
+
+claim before bank.Bank.delete(_, name, _) { commands.open_to_delete(_, name) returned _ }
+
+// 4. No file is too large.
+//
+// No file in a bank can use up the memory, and so keep startup from the other presets.
+claim before io.Folder.read(_, _, max_bytes) { max_bytes <= 16 * 1024 * 1024 }
+claim before io.read(_, max_bytes) { max_bytes <= 16 * 1024 * 1024 }
+
+// Nothing is saved that's too large to be read again.
+claim before io.Folder.save(_, _, file) { file.size <= recovery.max_file_size }
