@@ -138,23 +138,3 @@ fn Preset.earlier_after(self, changed: Sound) -> EarlierSounds {
 
   earlier
 }
-
-// A route that the old firmware left as it was, in whatever slot, is kept whole or listed whole.
-pub proof fn moved_route_survives(
-  saved: Preset,
-  base: Patch,
-  found: Patch,
-  from: patch.Slot,
-  to: patch.Slot,
-) {
-  require base.routes[from] is not none and found.routes[to] == base.routes[from]
-
-  spec route = saved.sound.routes[from]
-  spec after = saved.folded(base, found)
-  claim after.sound.routes[from] == route
-    or after.sound.routes[to] == route
-    or any listed in after.ambiguities { listed.rich == route }
-
-  merge = Merge { rich: saved.sound.routes, base: base.routes, found: found.routes }
-  routes.unchanged_route_survives(merge, from, to)
-}

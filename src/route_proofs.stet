@@ -59,6 +59,35 @@ spec fn is_another_route(merge: Merge, from: Slot, to: Slot) -> Bool {
   any other in 0..slot_count { have_both_ends(taken(merge, other), now) }
 }
 
+// A route that the old firmware left as it was, in whatever slot, is kept whole or listed whole.
+pub proof fn unchanged_route_survives_fold(
+  saved: Preset,
+  base: Patch,
+  found: Patch,
+  from: Slot,
+  to: Slot,
+) {
+  require base.routes[from] is not none and found.routes[to] == base.routes[from]
+
+  spec route = saved.sound.routes[from]
+  spec after = saved.folded(base, found)
+  claim after.sound.routes[from] == route
+    or after.sound.routes[to] == route
+    or any listed in after.ambiguities { listed.rich == route }
+
+  merge = Merge { rich: saved.sound.routes, base: base.routes, found: found.routes }
+  unchanged_route_survives_merge(merge, from, to)
+}
+
+// This is a step in the proof above, and says the same of the Merge that gives a fold its routes.
+pub proof fn unchanged_route_survives_merge(merge: Merge, from: Slot, to: Slot) {
+  require merge.base[from] is not none and merge.found[to] == merge.base[from]
+
+  claim merge.route(from) == merge.rich[from]
+    or merge.route(to) == merge.rich[from]
+    or merge.ambiguity(from) is not none
+}
+
 // A route that got a new depth, in its own slot or another, changes in nothing else.
 pub proof fn new_depth_keeps_hidden_settings(merge: Merge, from: Slot, to: Slot) {
   require is_only_match(merge, from, to)

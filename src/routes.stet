@@ -187,12 +187,3 @@ fn Merge.is_stale(self, slot: Slot) -> Bool { coarse_route(@rich[slot]) != @base
 fn same_ends(first: patch.Route?, second: patch.Route?) -> Bool {
   first is some(a) and second is some(b) and a.source == b.source and a.target == b.target
 }
-
-// A route that the old firmware left as it was, in whatever slot, is kept whole or listed whole.
-pub proof fn unchanged_route_survives(merge: Merge, from: Slot, to: Slot) {
-  require merge.base[from] is not none and merge.found[to] == merge.base[from]
-
-  claim merge.route(from) == merge.rich[from]
-    or merge.route(to) == merge.rich[from]
-    or merge.ambiguity(from) is not none
-}
