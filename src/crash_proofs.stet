@@ -1,5 +1,6 @@
-// Proofs about a save, a startup or a delete that stops after any step, on a model of the disk.
-// They start from any files at all, so they also cover a crash during the recovery from another.
+// Proofs about a save, a startup, a renamed preset's move or a delete that stops after any step, on
+// a model of the disk. They start from any files at all, so they also cover a crash during the
+// recovery from another.
 import ./patch { Patch }
 import ./preset { Preset }
 import ./recovery { Companion, Files, MoveStep, Side, Step }
@@ -42,18 +43,30 @@ fn Run.apply(edit self, step: Step) {
   }
 }
 
+fn applied(take before: Model, step: Step) -> Model {
+  var run = Run { disk: before }
+  run.apply(step)
+  run.disk
+}
+
+// No save or delete has more steps than this. The proofs about finished ones show that.
 const max_steps = 6
 
 pub type StepsDone = Int where 0 <= it <= max_steps
 
-fn stopped_save(before: Model, saved: Preset, done: StepsDone) -> Run {
-  steps = before.files.steps_to_save(saved)
+fn stopped(before: Model, steps: [Step], done: StepsDone) -> Run {
   var run = Run { disk: before, is_finished: done >= steps.size }
   for at in 0..max_steps {
     if at < done and at < steps.size { run.apply(steps[at]) }
   }
 
   run
+}
+
+// Saves
+
+fn stopped_save(before: Model, saved: Preset, done: StepsDone) -> Run {
+  stopped(before, before.files.steps_to_save(saved), done)
 }
 
 pub proof fn both_firmwares_load_a_whole_preset(before: Model, saved: Preset, done: StepsDone) {
@@ -131,7 +144,7 @@ pub proof fn edits_are_told_from_crashes(
   }
 }
 
-// Startup first discards abandoned pending files, and then saves the preset unless it's in step.
+// Startup, which discards abandoned pending files, and then saves the preset unless it's in step
 
 fn discarded(before: Model, side: Side) -> Files { applied(before, :clear(side)).files }
 
@@ -171,6 +184,8 @@ pub proof fn preset_in_step_needs_no_save(files: Files, side: Side) {
   }
 }
 
+// New names
+
 // A renamed preset's move changes the files of two names.
 pub data Pair { former: Model, renamed: Model }
 
@@ -180,12 +195,6 @@ fn Pair.apply(edit self, step: MoveStep) {
     :at_former(inner) => @former = applied(@former, inner)
     :hand_over => @renamed.files.record = @former.files.record.take()
   }
-}
-
-fn applied(take before: Model, step: Step) -> Model {
-  var run = Run { disk: before }
-  run.apply(step)
-  run.disk
 }
 
 const max_move_steps = 7
@@ -248,28 +257,20 @@ pub proof fn stopped_copy_is_new_or_whole(before: Model, saved: Preset, done: St
   stale_companion_never_wins(before, saved, done)
 }
 
-const max_delete_steps = 4
+// Deletes
 
-pub type DeleteStepsDone = Int where 0 <= it <= max_delete_steps
-
-fn stopped_delete(before: Model, done: DeleteStepsDone) -> Run {
-  steps = before.files.steps_to_delete()
-  var run = Run { disk: before, is_finished: done >= steps.size }
-  for at in 0..max_delete_steps {
-    if at < done and at < steps.size { run.apply(steps[at]) }
-  }
-
-  run
+fn stopped_delete(before: Model, done: StepsDone) -> Run {
+  stopped(before, before.files.steps_to_delete(), done)
 }
 
 // The name's files are as if it had never been used, so nothing can come back or be handed on.
 pub proof fn finished_delete_leaves_nothing(before: Model) {
-  spec run = stopped_delete(before, max_delete_steps)
+  spec run = stopped_delete(before, max_steps)
   claim run.is_finished and run.disk.files == Files {}
 }
 
 // What's left is never a coarse import, or a sound that a stale companion has overridden.
-pub proof fn stopped_delete_leaves_all_or_nothing(before: Model, done: DeleteStepsDone) {
+pub proof fn stopped_delete_leaves_all_or_nothing(before: Model, done: StepsDone) {
   spec after = stopped_delete(before, done).disk.files
   claim after.companion == before.files.companion or after.companion is :missing
   claim if after.recover() is some(left) {
@@ -287,7 +288,7 @@ pub proof fn finished_save_leaves_no_unsaved_fold(before: Model, saved: Preset) 
   stale_companion_never_wins(before, saved, max_steps)
 }
 
-pub proof fn delete_keeps_a_damaged_companion(before: Model, done: DeleteStepsDone) {
+pub proof fn delete_keeps_a_damaged_companion(before: Model, done: StepsDone) {
   require before.files.companion is :damaged
 
   spec run = stopped_delete(before, done)
