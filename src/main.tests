@@ -34,9 +34,31 @@ fn failure(exit_code: Int, message: Str) -> CommandResult {
   CommandResult { exit_code, stderr: "presets: {message}\n" }
 }
 
+fn unreadable_rich(name: Str) -> CommandResult {
+  failure(1, "{name}.preset is damaged or from a later firmware. Move it away to use the companion")
+}
+
+fn same_names() -> CommandResult { failure(2, "the two names are the same") }
+
+// Returns what's logged as a damaged companion of `pad` is set aside.
+fn kept_as(number: Int) -> Text {
+  "presets: a damaged companion was kept as pad.damaged-{number}\n"
+}
+
+// Returns what a startup logs if it meets each of these in turn.
+fn stderr_of(failures: [CommandResult]) -> Text { failures.map(failed => failed.stderr).join("") }
+
+// Returns a file that has to be in the bank.
+fn bytes_of(file: Str) -> List<u8> {
+  read_file_bytes("bank/{file}") else panic("{file} is missing")
+}
+
+// Runs a test's commands on a machine that has no files.
+fn with_no_bank(scene: fn()) { scenarios.run(main, autostart: false, scene) }
+
 // Runs a test's commands on a machine whose bank has one preset.
 fn with_pad(scene: fn()) {
-  scenarios.run(main, autostart: false, () => {
+  with_no_bank(() => {
     expect output("save pad", pad) == ""
     scene()
   })
@@ -57,8 +79,8 @@ test "a mistake changes nothing" with scenarios {
     expect presets("save pad") == failure(2, "the sound has no settings")
     expect presets("change pad 'noise 1' 'cutoff -1'")
       == failure(2, `expected a value from 0 to 16383, but found "-1"`)
-    expect presets("load bass") == failure(1, "there's no whole preset named bass")
-    expect presets("change bass 'noise 1'") == failure(1, "there's no whole preset named bass")
+    expect presets("load bass") == no_preset("bass")
+    expect presets("change bass 'noise 1'") == no_preset("bass")
     for name in ["../pad", "a/b", ".pad", "''"] {
       expect presets("save {name}", pad).exit_code == 2
     }
@@ -72,10 +94,7 @@ test "a rich file that can't be read is left alone, and so is its companion" wit
     companion = read_file_bytes("bank/pad.pat")
     write_file("bank/pad.preset", "PRE3")
     expect presets(each("save pad", "load pad", "earlier pad", "change pad 'noise 1'"), pad)
-      == failure(
-        1,
-        "pad.preset is damaged or from a later firmware. Move it away to use the companion",
-      )
+      == unreadable_rich("pad")
     expect read_file("bank/pad.preset") == "PRE3"
     expect read_file_bytes("bank/pad.pat") == companion
   })
@@ -99,9 +118,7 @@ test "every damaged companion is kept" with scenarios {
     for index, contents in damaged {
       write_file("bank/pad.pat", contents)
       expect output("load pad") == pad
-      expect presets("save pad", pad) == CommandResult {
-        stderr: "presets: a damaged companion was kept as pad.damaged-{index + 1}\n",
-      }
+      expect presets("save pad", pad) == CommandResult { stderr: kept_as(index + 1) }
     }
 
     for index, contents in damaged { expect read_file("bank/pad.damaged-{index + 1}") == contents }
@@ -110,8 +127,8 @@ test "every damaged companion is kept" with scenarios {
 
 test "the old firmware loads a reduced sound, and its edits reach the new one" with scenarios {
   with_pad(() => {
-    expect output("old load pad") == "cutoff 70\nresonance 23\nroute 1 lfo pitch 2"
-    expect output("old change pad 'cutoff 100' 'route 1 none' 'route 2 lfo pitch 2'") == ""
+    expect output("old load pad") == reduced_pad
+    under_old_firmware(["change pad 'cutoff 100' 'route 1 none' 'route 2 lfo pitch 2'"])
     edited = pad.replace("9001", "12900").replace("route 1", "route 2")
     expect output("load pad") == edited
 
@@ -126,14 +143,14 @@ test "the old firmware takes only what its format can hold" with scenarios {
       expect presets("old change pad '{line}'").exit_code == 2
     }
 
-    expect presets("old load bass") == failure(1, "there's no whole preset named bass")
+    expect presets("old load bass") == no_preset("bass")
   })
 }
 
 test "startup folds in edits, imports new patches and then has nothing to do" with scenarios {
   with_pad(() => {
-    expect output("old change pad 'resonance 127' 'route 1 lfo pitch 10'") == ""
-    expect output("old change bass.2 'drive 10'") == ""
+    under_old_firmware(["change pad 'resonance 127' 'route 1 lfo pitch 10'"])
+    under_old_firmware(["change bass.2 'drive 10'"])
     expect output("startup") == """
       bass.2: made under the old firmware
       pad: edited under the old firmware
@@ -152,8 +169,7 @@ test "startup makes a lost companion again" with scenarios {
   with_pad(() => {
     companion = read_file_bytes("bank/pad.pat")
     remove_file("bank/pad.pat")
-    expect output("startup")
-      == "pad: the companion was missing or damaged, and the rich preset stands"
+    expect output("startup") == "pad: {restored}"
     expect read_file_bytes("bank/pad.pat") == companion
   })
 }
@@ -177,10 +193,10 @@ test "startup goes on past the files that it can't read, and leaves them alone" 
     for file in strangers { write_file("bank/{file}", "?") }
     ended = presets("startup")
     expect (ended.exit_code, ended.stdout) == (1, "pad: in step\n")
-    expect ended.stderr.lines() == [
-      "presets: a.pat is damaged, and has no rich preset to make it from",
-      "presets: b.preset is damaged or from a later firmware. Move it away to use the companion",
-    ]
+    expect ended.stderr == stderr_of([
+      failure(1, "a.pat is damaged, and has no rich preset to make it from"),
+      unreadable_rich("b"),
+    ])
     for file in strangers { expect read_file("bank/{file}") == "?" }
   })
 }
@@ -195,7 +211,7 @@ fn rewired_listing(margin: Str) -> Text {
 
 test "an ambiguous route is listed until it's dismissed" with scenarios {
   with_pad(() => {
-    expect output("old change pad 'route 1 lfo shape 2'") == ""
+    under_old_firmware(["change pad 'route 1 lfo shape 2'"])
     expect output("startup").ends_with(rewired_listing("  "))
     expect output("change pad 'noise 5'") == ""
     expect output("save pad", pad) == ""
@@ -246,7 +262,7 @@ test "wherever a save stops, an edit that follows is folded into the right sound
     _ = simulate(() => presets("save pad", lead))
 
     before = output("load pad")
-    expect output("old change pad 'noise 10'") == ""
+    under_old_firmware(["change pad 'noise 10'"])
     expect output("startup").contains("edited")
     expect output("load pad") == "noise 1290\n{before}"
   })
@@ -259,7 +275,7 @@ test "wherever a save stops, turning the knob back isn't taken for the crash" wi
 
     is_turned_back = output("old load pad") != reduced_pad
     before = output("load pad")
-    expect output("old change pad 'cutoff 70'") == ""
+    under_old_firmware(["change pad 'cutoff 70'"])
     expect read_file_bytes("bank/pad.pat") == first_companion
     _ = output("startup")
     expect output("load pad") == if is_turned_back { pad.replace("9001", "9030") } else { before }
@@ -287,7 +303,7 @@ test "wherever a first save stops, a patch that the old firmware then makes does
     _ = simulate(() => presets("save lead", lead))
 
     is_saved = presets("load lead").exit_code == 0
-    expect output("old change lead 'noise 10'") == ""
+    under_old_firmware(["change lead 'noise 10'"])
     expect not output("startup").contains("stale")
     expect output("load lead") == if is_saved { "noise 1290\n{lead}" } else { "noise 1290" }
   })
@@ -345,7 +361,7 @@ test "wherever a first save over a damaged companion stops, that's kept" with sc
 
 // Leaves the files as if the first save of `pad` had stopped just before its last rename.
 fn interrupt_save_of_pad() {
-  write_file("bank/pad.pending-a", read_file_bytes("bank/pad.pat") else panic("pad was saved"))
+  write_file("bank/pad.pending-a", bytes_of("pad.pat"))
   remove_file("bank/pad.pat")
 }
 
@@ -353,7 +369,7 @@ test "a patch that's made where a save left no companion is measured from a blan
     with scenarios {
   with_pad(() => {
     interrupt_save_of_pad()
-    expect output("old change pad 'noise 10' 'route 1 wheel drive 9' 'route 2 lfo shape 1'") == ""
+    under_old_firmware(["change pad 'noise 10' 'route 1 wheel drive 9' 'route 2 lfo shape 1'"])
     expect output("startup") == """
       pad: a save was interrupted and left no companion, and then the old firmware made one
         noise 0 -> noise 1290
@@ -368,16 +384,16 @@ test "a patch that's made where a save left no companion is measured from a blan
 
 // Leaves the files as if a save over `pad` had stopped just before its last rename.
 fn interrupt_save_of(newer: Str) {
-  stale = read_file_bytes("bank/pad.pat") else panic("pad was saved")
+  stale = bytes_of("pad.pat")
   expect output("save pad", newer) == ""
-  write_file("bank/pad.pending-b", read_file_bytes("bank/pad.pat") else panic("it was saved again"))
+  write_file("bank/pad.pending-b", bytes_of("pad.pat"))
   write_file("bank/pad.pat", stale)
 }
 
 test "startup explains a crash that's followed by edits" with scenarios {
   with_pad(() => {
     interrupt_save_of(lead)
-    expect output("old change pad 'noise 10' 'route 1 lfo pitch 9'") == ""
+    under_old_firmware(["change pad 'noise 10' 'route 1 lfo pitch 9'"])
     expect output("startup") == """
       pad: a save was interrupted, and then the old firmware edited the stale companion
         noise 0 -> noise 1290
@@ -393,7 +409,7 @@ test "removing a route that an interrupted save had moved isn't ignored" with sc
     slot = each(2, 9)
     moved = "route {slot} lfo pitch 301 via=wheel"
     interrupt_save_of(moved)
-    expect output("old change pad 'route 1 none'") == ""
+    under_old_firmware(["change pad 'route 1 none'"])
     expect output("startup") == """
       pad: a save was interrupted, and then the old firmware edited the stale companion
         route {slot} is ambiguous: a newer save may have moved it here from a slot that was then edited
@@ -408,7 +424,7 @@ test "the lines that are set aside give back a moved route's edit, without doubl
     with scenarios {
   with_pad(() => {
     interrupt_save_of("route 2 lfo pitch 301")
-    expect output("old change pad 'route 1 lfo pitch 9'") == ""
+    under_old_firmware(["change pad 'route 1 lfo pitch 9'"])
     for line in listing("pad") {
       if line.strip_prefix("#   set aside: ") is some(route) {
         expect output("change pad '{route}'") == ""
@@ -432,7 +448,7 @@ test "wherever a save that moves a route stops, the crash alone lists nothing" w
 test "a second crash, during startup, changes nothing that the new firmware loads" with scenarios {
   with_pad(() => {
     interrupt_save_of(lead)
-    expect output("old change pad 'noise 10' 'route 1 lfo pitch 9'") == ""
+    under_old_firmware(["change pad 'noise 10' 'route 1 lfo pitch 9'"])
     before = output("load pad")
     _ = simulate(() => presets("startup"))
 
@@ -453,7 +469,7 @@ test "wherever startup stops, it discards only the pending file that never took 
 
     rich = if is_stale { lead } else { pad }
     expect output("load pad") == rich
-    expect output("old change pad 'noise 10'") == ""
+    under_old_firmware(["change pad 'noise 10'"])
     expect output("startup").contains("edited")
     expect output("load pad") == "noise 1290\n{rich}"
     expect ["a", "b"].all(side => read_file_bytes("bank/pad.pending-{side}") is none)
@@ -471,9 +487,9 @@ test "a save on top of an interrupted one is all or nothing" with scenarios {
 
 // Leaves `pad` with one route that a startup has listed, and another that none has seen yet.
 fn list_two_routes() {
-  expect output("old change pad 'route 1 lfo shape 2'") == ""
+  under_old_firmware(["change pad 'route 1 lfo shape 2'"])
   expect output("startup").ends_with(rewired_listing("  "))
-  expect output("old change pad 'route 2 pedal volume 5'") == ""
+  under_old_firmware(["change pad 'route 2 pedal volume 5'"])
 }
 
 const two_routes = """
@@ -560,7 +576,7 @@ test "two commands at once act as if one ran after the other" (
   second: Concurrent,
 ) with scenarios {
   with_pad(() => {
-    expect output("old change pad 'cutoff 3' 'route 1 lfo shape 2'") == ""
+    under_old_firmware(["change pad 'cutoff 3' 'route 1 lfo shape 2'"])
     check_concurrent(first.arguments, second.arguments, reads: [
       "bank load pad", "bank old load pad", "bank earlier pad", "bank earlier pad 2",
     ])
@@ -634,7 +650,7 @@ fn act(action: Action) -> CommandResult {
 
 test "through any history of stopped commands and old edits, nothing is lost" (history: History)
     with scenarios {
-  scenarios.run(main, autostart: false, () => {
+  with_no_bank(() => {
     expect output("save pad", numbered_take(1)) == ""
     var before = shown_in(numbered_take(1))
 
@@ -700,7 +716,7 @@ test "the sound from before a torn companion was made again can be brought back"
     expect output("save pad", rich_pad) == ""
     loaded = presets("load pad")
     write_file("bank/pad.pat", "torn")
-    expect output("old change pad 'noise 10'") == ""
+    under_old_firmware(["change pad 'noise 10'"])
     expect presets("startup") == CommandResult {
       stdout: """
         pad: edited under the old firmware
@@ -716,7 +732,7 @@ test "the sound from before a torn companion was made again can be brought back"
 
     // An edit counts while it's waiting, and still does once a save has replaced it.
     folded = presets("load pad")
-    expect output("old change pad 'noise 20'") == ""
+    under_old_firmware(["change pad 'noise 20'"])
     expect presets("earlier pad") == folded
     expect output("earlier pad")
       == "noise 1290\ncutoff 0 slew=40\nroute 9 pedal drive -77 curve=stepped"
@@ -732,8 +748,8 @@ test "the sound from before a torn companion was made again can be brought back"
 test "the sound that another patch was saved over is kept, whichever command meets that first"
     with scenarios {
   with_pad(() => {
-    expect output("old change bass 'drive 10'") == ""
-    write_file("bank/pad.pat", read_file_bytes("bank/bass.pat") else panic("bass was made"))
+    under_old_firmware(["change bass 'drive 10'"])
+    write_file("bank/pad.pat", bytes_of("bass.pat"))
     _ = output(each("startup", "save pad", "change pad 'noise 5'", "dismiss pad"), lead)
     expect output("earlier pad") == pad
   })
@@ -741,9 +757,9 @@ test "the sound that another patch was saved over is kept, whichever command mee
 
 test "earlier prints nothing for a sound that isn't there, and says how many are" with scenarios {
   with_pad(() => {
-    expect presets("earlier bass") == failure(1, "there's no whole preset named bass")
+    expect presets("earlier bass") == no_preset("bass")
     expect presets("earlier pad") == failure(1, "pad has 0 earlier sounds")
-    expect output("old change pad 'noise 10'") == ""
+    under_old_firmware(["change pad 'noise 10'"])
     expect presets("earlier pad 8") == failure(1, "pad has 1 earlier sound")
     for number in ["0", "9", "-1", "1.5", "x", "''"] {
       ended = presets("earlier pad {number}")
@@ -774,7 +790,7 @@ fn noisy_pad(value: Int) -> Text { "noise {value * 129}\n{pad}" }
 // Folds in that many edits, one at a time, and leaves one more waiting.
 fn turn_noise_through(folds: Int) {
   for value in 1..=folds + 1 {
-    expect output("old change pad 'noise {value}'") == ""
+    under_old_firmware(["change pad 'noise {value}'"])
     if value <= folds { _ = output("startup") }
   }
 }
@@ -784,7 +800,7 @@ test "the eight newest sounds are kept, and a ninth pushes out the oldest" with 
     turn_noise_through(7)
     expect earlier_sounds() == [7, 6, 5, 4, 3, 2, 1].map(noisy_pad) + [pad]
     _ = output("startup")
-    expect output("old change pad 'noise 99'") == ""
+    under_old_firmware(["change pad 'noise 99'"])
     expect earlier_sounds() == [8, 7, 6, 5, 4, 3, 2, 1].map(noisy_pad)
   })
 }
@@ -810,12 +826,12 @@ test "only a fold that changes the sound makes an earlier one" with scenarios {
       "interrupted" => interrupt_save_of(lead)
       "listed" => {
         interrupt_save_of(lead)
-        expect output("old change pad 'route 1 lfo pitch 9'") == ""
+        under_old_firmware(["change pad 'route 1 lfo pitch 9'"])
         expect listing("pad").size == 3
       }
       "lost" => remove_file("bank/pad.pat")
       "torn" => write_file("bank/pad.pat", "torn")
-      "put back" => for value in [1, 0] { expect output("old change pad 'noise {value}'") == "" }
+      "put back" => for value in [1, 0] { under_old_firmware(["change pad 'noise {value}'"]) }
       else => expect (output("save pad", lead), output("change pad 'noise 5'")) == ("", "")
     }
 
@@ -828,9 +844,9 @@ test "only a fold that changes the sound makes an earlier one" with scenarios {
 test "an edit to a stale companion keeps the newer sound, without its list" with scenarios {
   with_pad(() => {
     interrupt_save_of(lead)
-    expect output("old change pad 'noise 10' 'route 1 lfo pitch 9'") == ""
+    under_old_firmware(["change pad 'noise 10' 'route 1 lfo pitch 9'"])
     _ = output("startup")
-    expect output("old change pad 'noise 20'") == ""
+    under_old_firmware(["change pad 'noise 20'"])
     expect listing("pad").size == 3
     expect earlier_sounds() == ["noise 1290\n{lead}", lead]
   })
@@ -845,7 +861,7 @@ test "the earlier sounds outlast a lost companion, but not the preset" with scen
     expect earlier_sounds() == [noisy_pad(1), pad]
 
     for file in ["pad.pat", "pad.preset"] { remove_file("bank/{file}") }
-    expect presets("earlier pad") == failure(1, "there's no whole preset named pad")
+    expect presets("earlier pad") == no_preset("pad")
     expect output(each("save pad", "old change pad 'noise 10'"), lead) == ""
     _ = output("startup")
     expect earlier_sounds().is_empty()
@@ -854,7 +870,7 @@ test "the earlier sounds outlast a lost companion, but not the preset" with scen
 
 // Lists as many routes for `pad` as its rich file has room for.
 fn fill_rich_file() {
-  file = read_file_bytes("bank/pad.preset") else panic("pad was saved")
+  file = bytes_of("pad.preset")
   var record = recovery.decode(file) else panic("it's whole")
   route = record.preset.sound.routes[0]
   listed = Ambiguity { slot: 0, reason: :rewired, rich: route, edited: route }
@@ -869,7 +885,7 @@ fn fill_rich_file() {
 test "a fold that a full rich file has no room for leaves the preset readable" with scenarios {
   with_pad(() => {
     fill_rich_file()
-    expect output("old change pad 'noise 10'") == ""
+    under_old_firmware(["change pad 'noise 10'"])
     expect output("earlier pad") == pad
     ended = presets("change pad 'drive 5'")
     expect output("earlier pad") == pad
@@ -887,7 +903,7 @@ test "the old firmware copies or renames only the companion, and replaces any th
     if each(false, true) { write_file("bank/lead.pat", "torn".repeat(99)) }
     rich_files = ["pad", "lead", "warm"].map(name => read_file_bytes("bank/{name}.preset"))
     (verb, to) = (each("copy", "rename"), each("lead", "warm"))
-    expect presets("old {verb} pad {to}") == CommandResult {}
+    under_old_firmware(["{verb} pad {to}"])
 
     expect output("old load {to}") == reduced_pad
     expect (read_file_bytes("bank/pad.pat") is none) == (verb == "rename")
@@ -899,13 +915,9 @@ test "the old firmware needs two names and a whole companion to copy or rename" 
   with_pad(() => {
     verb = each("copy", "rename")
     write_file("bank/torn.pat", "PAT1")
-    for name in ["pad", "bass"] {
-      expect presets("old {verb} {name} {name}") == failure(2, "the two names are the same")
-    }
+    for name in ["pad", "bass"] { expect presets("old {verb} {name} {name}") == same_names() }
 
-    for name in ["bass", "torn"] {
-      expect presets("old {verb} {name} pad") == failure(1, "there's no whole preset named {name}")
-    }
+    for name in ["bass", "torn"] { expect presets("old {verb} {name} pad") == no_preset(name) }
 
     expect presets("old {verb} pad ../warm").exit_code == 2
     expect output("old load pad") == reduced_pad
@@ -921,7 +933,7 @@ fn under_old_firmware(commands: [Text]) {
 fn holdings(name: Str) -> List<Text>? {
   loaded = presets("load {name}")
   if loaded.exit_code != 0 {
-    expect loaded == failure(1, "there's no whole preset named {name}")
+    expect loaded == no_preset(name)
     expect presets("earlier {name}") == loaded
     return none
   }
@@ -1011,12 +1023,14 @@ test "a copy gets its source's sound from before the edits that are waiting, or 
   })
 }
 
+const twin_pad = pad.replace("9001", "9002")  // another sound that reduces as `pad` does
 const coarse_pad = "cutoff 9030\nresonance 2967\nroute 1 lfo pitch 260"
+const finished = "a save was interrupted, and the newer sound stands"
 const restored = "the companion was missing or damaged, and the rich preset stands"
 
 test "a new name that different sounds fit is imported, and they're named" with scenarios {
   with_pad(() => {
-    expect output("save twin", pad.replace("9001", "9002")) == ""
+    expect output("save twin", twin_pad) == ""
     expect output("save same", pad) == ""
     remove_file("bank/twin.pat")
     under_old_firmware(["rename pad warm"])
@@ -1114,8 +1128,7 @@ test "a new name is changed as the preset that it is, and the former name is fre
         expect holdings("pad") == [lead] and output("earlier warm") == pad
       }
       else => {
-        expect presets(each("change pad 'noise 5'", "dismiss pad"))
-          == failure(1, "there's no whole preset named pad")
+        expect presets(each("change pad 'noise 5'", "dismiss pad")) == no_preset("pad")
         expect_new_names()
       }
     }
@@ -1135,8 +1148,7 @@ test "a new name that fails holds up a change only to itself or to where it came
     reason = obstruct("warm")
     write_file("bank/stranger.preset", "PRE3")
     for name in ["pad", "warm"] {
-      expect presets("save {name}", lead)
-        == failure(1, "{name} is left as it is, since warm couldn't be taken in: {reason}")
+      expect presets("save {name}", lead) == held_up(name, "warm", reason)
     }
 
     expect output("save lead", "drive 5") == ""
@@ -1158,12 +1170,12 @@ test "startup leaves the presets that a failed new name still needs, and goes on
     expect ended.exit_code == 1
     expect ended.stdout.lines()
       == ["bass: made under the old firmware", "warm-2: copied from warm under the old firmware"]
-    expect ended.stderr.lines() == [
-      "presets: lead is left as it is, since solo couldn't be taken in: {solo}",
-      "presets: pad is left as it is, since warm couldn't be taken in: {warm}",
-      "presets: {solo}",
-      "presets: {warm}",
-    ]
+    expect ended.stderr == stderr_of([
+      held_up("lead", "solo", solo),
+      held_up("pad", "warm", warm),
+      failure(1, solo),
+      failure(1, warm),
+    ])
     expect_new_names()
 
     for name in ["solo", "warm"] { remove_file("bank/{name}.pending-a/stuck") }
@@ -1248,13 +1260,9 @@ test "inherit needs two presets that load" with scenarios {
   with_pad(() => {
     under_old_firmware(["rename pad warm"])
     write_file("bank/torn.preset", "PRE3")
-    for name in ["warm", "bass"] {
-      expect presets("inherit {name} {name}") == failure(2, "the two names are the same")
-    }
+    for name in ["warm", "bass"] { expect presets("inherit {name} {name}") == same_names() }
 
-    for names in ["warm pad", "pad warm"] {
-      expect presets("inherit {names}") == failure(1, "there's no whole preset named pad")
-    }
+    for names in ["warm pad", "pad warm"] { expect presets("inherit {names}") == no_preset("pad") }
 
     for names in ["warm torn", "torn warm"] { expect presets("inherit {names}").exit_code == 1 }
     expect holdings("warm") == [pad] and read_file("bank/torn.preset") == "PRE3"
@@ -1326,13 +1334,13 @@ test "wherever a save under a former name stops, the renamed preset has all that
 test "wherever startup stops, a name that two presets could have had is neither's" with scenarios {
   set_time_limit(120s)
   with_pad(() => {
-    twin = pad.replace("9001", "9002")
-    expect output("save twin", twin) == ""
+    expect output("save twin", twin_pad) == ""
     remove_file("bank/twin.pat")
     under_old_firmware(["rename pad warm"])
     _ = simulate(() => presets("startup"))
 
-    expect (holdings("pad"), holdings("twin"), holdings("warm")) == ([pad], [twin], [coarse_pad])
+    expect (holdings("pad"), holdings("twin"), holdings("warm"))
+      == ([pad], [twin_pad], [coarse_pad])
   })
 }
 
@@ -1412,7 +1420,7 @@ test "through any history of renames and copies, startup changes nothing that lo
   shuffles: Shuffles,
 ) with scenarios {
   set_time_limit(120s)
-  scenarios.run(main, autostart: false, () => {
+  with_no_bank(() => {
     expect (output("save a", "noise 131 slew=1"), output("save b", "noise 261 slew=1")) == ("", "")
     for shuffle in shuffles + [:startup(none)] {
       match shuffle {
@@ -1447,7 +1455,7 @@ test "a failed copy doesn't keep startup from finishing its source's interrupted
     interrupt_save_of(lead)
     under_old_firmware(["copy pad stale", "change fresh 'cutoff 15' 'route 1 wheel drive 31'"])
     for name in ["stale", "fresh"] { _ = obstruct(name) }
-    expect presets("startup").stdout == "pad: a save was interrupted, and the newer sound stands\n"
+    expect presets("startup").stdout == "pad: {finished}\n"
     expect (output("load stale"), output("load fresh")) == (coarse_pad, lead)
   })
 }
@@ -1479,7 +1487,7 @@ test "a full rich file can be renamed, and an inherit that has no room changes n
     with scenarios {
   set_time_limit(120s)
   with_pad(() => {
-    expect output("save source", pad.replace("9001", "9002")) == ""
+    expect output("save source", twin_pad) == ""
     fill_rich_file()
     full = read_file_bytes("bank/pad.preset")
     under_old_firmware(["rename pad warm"])
@@ -1497,7 +1505,7 @@ fn expect_gone(name: Str) {
 }
 
 test "a preset is deleted for both firmwares, with the edits that were waiting" with scenarios {
-  scenarios.run(main, autostart: false, () => {
+  with_no_bank(() => {
     sound = "cutoff 9001 slew=40\nroute 1 lfo pitch 301 via=wheel\nroute 9 pedal drive 777\n"
     expect (output("save pad", sound), output("save lead", "drive 5005\n")) == ("", "")
     under_old_firmware(["change pad 'cutoff 100'"])
@@ -1569,11 +1577,7 @@ test "delete keeps a damaged companion, and any that were kept before" with scen
   with_pad(() => {
     write_file("bank/pad.damaged-1", "an earlier one")
     write_file("bank/pad.pat", "PAT1 torn")
-    expect presets("delete pad") == CommandResult {
-      stdout: "pad: deleted\n",
-      stderr: "presets: a damaged companion was kept as pad.damaged-2\n",
-    }
-
+    expect presets("delete pad") == CommandResult { ..deleted("pad"), stderr: kept_as(2) }
     expect kept_companions() == ["an earlier one", "PAT1 torn"]
   })
 }
@@ -1584,10 +1588,7 @@ test "delete leaves an unreadable rich file alone, and a damaged companion that 
     write_file("bank/pad.preset", "PRE3")
     write_file("bank/torn.pat", "PAT1")
     files = ["pad", "torn"].map(files_of)
-    expect presets("delete pad") == failure(
-      1,
-      "pad.preset is damaged or from a later firmware. Move it away to use the companion",
-    )
+    expect presets("delete pad") == unreadable_rich("pad")
     expect presets("delete torn") == no_preset("torn")
     expect ["pad", "torn"].map(files_of) == files
   })
@@ -1720,8 +1721,7 @@ test "a new name that fails holds up the delete of its source, or of either name
     (solo, warm) = (obstruct("solo"), obstruct("warm"))
     waiting = [("lead", "solo", solo), ("pad", "warm", warm), ("warm", "its rename from pad", warm)]
     for (name, failed, reason) in waiting {
-      expect presets("delete {name}")
-        == failure(1, "{name} is left as it is, since {failed} couldn't be taken in: {reason}")
+      expect presets("delete {name}") == held_up(name, failed, reason)
     }
 
     expect output("save bass", "drive 5") == ""
@@ -1771,7 +1771,7 @@ test "a stale companion doesn't win through a link, or spoil another preset's co
     expect presets("startup") == CommandResult {
       ..refusal,
       stdout: """
-        pad: a save was interrupted, and the newer sound stands
+        pad: {finished}
         twin: in step
         x: copied from twin under the old firmware
 
@@ -1787,7 +1787,7 @@ test "a stale companion doesn't win through a link, or spoil another preset's co
 fn link_fav(kinds: [Text], target: Str) -> CommandResult {
   write_file("bank/fav.pending-b", "PA")
   for kind in ["preset", "pat"] {
-    contents = read_file_bytes("bank/pad.{kind}") else panic("pad was saved")
+    contents = bytes_of("pad.{kind}")
     write_file(if kinds.has(kind) { "away/pad.{kind}" } else { "bank/fav.{kind}" }, contents)
   }
 
@@ -1951,7 +1951,7 @@ fn taken_for_rename(name: Str, former: Str) -> CommandResult {
 
 test "delete only takes in a name that's taken for a rename, and a second run deletes it"
     with scenarios {
-  scenarios.run(main, autostart: false, () => {
+  with_no_bank(() => {
     sound = "cutoff 9001 slew=40\nroute 10 lfo noise 55"
     expect (output("save pad", "cutoff 9001 slew=40"), output("save pad2", sound)) == ("", "")
     remove_file("bank/pad2.pat")
@@ -1969,7 +1969,7 @@ fn held_up(name: Str, failed: Str, reason: Str) -> CommandResult {
 }
 
 test "a change waits for a copy that can't be taken in" with scenarios {
-  scenarios.run(main, autostart: false, () => {
+  with_no_bank(() => {
     sound = "cutoff 9001 slew=40\nroute 9 pedal drive 777"
     expect output("save pad", sound) == ""
     under_old_firmware(["copy pad keep"])
@@ -1982,7 +1982,7 @@ test "a change waits for a copy that can't be taken in" with scenarios {
 
 test "startup makes a damaged companion again, but not while a copy of it is waiting"
     with scenarios {
-  scenarios.run(main, autostart: false, () => {
+  with_no_bank(() => {
     sound = """
       cutoff 9001 slew=40
       resonance 3003
@@ -1997,7 +1997,7 @@ test "startup makes a damaged companion again, but not while a copy of it is wai
     write_file("bank/bass.pending-a", "PA")
     expect presets("startup") == CommandResult {
       stdout: "bass: discarded a save that stopped before it took effect\npad: {restored}\n",
-      stderr: "presets: a damaged companion was kept as pad.damaged-1\n",
+      stderr: kept_as(1),
     }
 
     expect output("old load pad") == "cutoff 100\nresonance 23\nroute 1 lfo shape 2"
@@ -2009,20 +2009,23 @@ test "startup makes a damaged companion again, but not while a copy of it is wai
     write_file("bank/pad.pat", "torn again")
     expect presets("startup") == CommandResult {
       exit_code: 1,
-      stderr: failure(1, reason).stderr + held_up("pad", "keep", reason).stderr,
+      stderr: stderr_of([failure(1, reason), held_up("pad", "keep", reason)]),
     }
 
     expect read_file("bank/pad.pat") == "torn again"
   })
 }
 
-const changes_to_pad: List<Text> = [
-  "save pad",
-  "change pad 'cutoff 2001'",
-  "dismiss pad",
-  "inherit pad lead",
-  "delete pad",
-]
+// Returns each command that changes or deletes this preset.
+fn changes_to(name: Str, source: Str) -> List<Text> {
+  [
+    "save {name}",
+    "change {name} 'cutoff 2001'",
+    "dismiss {name}",
+    "inherit {name} {source}",
+    "delete {name}",
+  ]
+}
 
 test "no command changes a waiting copy's source, or holds up another preset" with scenarios {
   set_time_limit(120s)
@@ -2039,7 +2042,7 @@ test "no command changes a waiting copy's source, or holds up another preset" wi
     )
     reason = obstruct("keep")
     (source, had) = (files_of("pad"), holdings("keep"))
-    for command in changes_to_pad {
+    for command in changes_to("pad", "lead") {
       expect presets(command, "volume 5") == held_up("pad", "keep", reason)
     }
 
@@ -2075,18 +2078,12 @@ test "whichever file may not be read, no command changes a thing while there are
   set_time_limit(120s)
   with_pad(() => {
     leave_new_names()
-    expect output("old change bass 'drive 10'") == ""
+    under_old_firmware(["change bass 'drive 10'"])
     before = contents_of("bank")
     file = each(before.map(((name, _)) => name))
     reason = forbid(file)
     for name in ["pad", "warm", "lead", "solo"] {
-      for command in [
-        "save {name}",
-        "change {name} 'noise 1'",
-        "dismiss {name}",
-        "inherit {name} bass",
-        "delete {name}",
-      ] {
+      for command in changes_to(name, "bass") {
         is_own = file.starts_with("{name}.")
         expect presets(command, "volume 5")
           == if is_own { failure(1, reason) } else { held_up(name, "the new names", reason) }
