@@ -360,7 +360,7 @@ test "wherever a first save over a damaged companion stops, that's kept" with sc
 }
 
 // Leaves the files as if the first save of `pad` had stopped just before its last rename.
-fn interrupt_save_of_pad() {
+fn interrupt_save_leaving_no_companion() {
   write_file("bank/pad.pending-a", bytes_of("pad.pat"))
   remove_file("bank/pad.pat")
 }
@@ -368,7 +368,7 @@ fn interrupt_save_of_pad() {
 test "a patch that's made where a save left no companion is measured from a blank one"
     with scenarios {
   with_pad(() => {
-    interrupt_save_of_pad()
+    interrupt_save_leaving_no_companion()
     under_old_firmware(["change pad 'noise 10' 'route 1 wheel drive 9' 'route 2 lfo shape 1'"])
     expect output("startup") == """
       pad: a save was interrupted and left no companion, and then the old firmware made one
@@ -383,7 +383,7 @@ test "a patch that's made where a save left no companion is measured from a blan
 }
 
 // Leaves the files as if a save over `pad` had stopped just before its last rename.
-fn interrupt_save_of(newer: Str) {
+fn interrupt_save_leaving_stale_companion(newer: Str) {
   stale = bytes_of("pad.pat")
   expect output("save pad", newer) == ""
   write_file("bank/pad.pending-b", bytes_of("pad.pat"))
@@ -392,7 +392,7 @@ fn interrupt_save_of(newer: Str) {
 
 test "startup explains a crash that's followed by edits" with scenarios {
   with_pad(() => {
-    interrupt_save_of(lead)
+    interrupt_save_leaving_stale_companion(lead)
     under_old_firmware(["change pad 'noise 10' 'route 1 lfo pitch 9'"])
     expect output("startup") == """
       pad: a save was interrupted, and then the old firmware edited the stale companion
@@ -408,7 +408,7 @@ test "removing a route that an interrupted save had moved isn't ignored" with sc
   with_pad(() => {
     slot = each(2, 9)
     moved = "route {slot} lfo pitch 301 via=wheel"
-    interrupt_save_of(moved)
+    interrupt_save_leaving_stale_companion(moved)
     under_old_firmware(["change pad 'route 1 none'"])
     expect output("startup") == """
       pad: a save was interrupted, and then the old firmware edited the stale companion
@@ -423,7 +423,7 @@ test "removing a route that an interrupted save had moved isn't ignored" with sc
 test "the lines that are set aside give back a moved route's edit, without doubling it"
     with scenarios {
   with_pad(() => {
-    interrupt_save_of("route 2 lfo pitch 301")
+    interrupt_save_leaving_stale_companion("route 2 lfo pitch 301")
     under_old_firmware(["change pad 'route 1 lfo pitch 9'"])
     for line in listing("pad") {
       if line.strip_prefix("#   set aside: ") is some(route) {
@@ -447,7 +447,7 @@ test "wherever a save that moves a route stops, the crash alone lists nothing" w
 
 test "a second crash, during startup, changes nothing that the new firmware loads" with scenarios {
   with_pad(() => {
-    interrupt_save_of(lead)
+    interrupt_save_leaving_stale_companion(lead)
     under_old_firmware(["change pad 'noise 10' 'route 1 lfo pitch 9'"])
     before = output("load pad")
     _ = simulate(() => presets("startup"))
@@ -463,7 +463,7 @@ test "wherever startup stops, it discards only the pending file that never took 
     with scenarios {
   with_pad(() => {
     is_stale = each(false, true)
-    if is_stale { interrupt_save_of(lead) }
+    if is_stale { interrupt_save_leaving_stale_companion(lead) }
     write_file(if is_stale { "bank/pad.pending-a" } else { "bank/pad.pending-b" }, "PA")
     _ = simulate(() => presets("startup"))
 
@@ -478,7 +478,7 @@ test "wherever startup stops, it discards only the pending file that never took 
 
 test "a save on top of an interrupted one is all or nothing" with scenarios {
   with_pad(() => {
-    interrupt_save_of(lead)
+    interrupt_save_leaving_stale_companion(lead)
     check_all_or_nothing("bank change pad 'cutoff 5001'", reads: ["bank load pad"], ignored_files: [
       "bank/pad.preset",
     ])
@@ -685,7 +685,7 @@ test "through any history of stopped commands and old edits, nothing is lost" (h
         expect ended.stdout.ends_with(now.listed.map(line => "  {line[2..]}\n").join(""))
       }
 
-      earlier = earlier_sounds().map(text => shown_in(text))
+      earlier = earlier_sounds("pad").map(text => shown_in(text))
       if action is not :turn(_) | :rewire(_, _) {
         expect earlier == earlier_before
       } else if now.sound() == committed.sound() {
@@ -768,13 +768,13 @@ test "earlier prints nothing for a sound that isn't there, and says how many are
   })
 }
 
-// Returns all that `earlier` prints for `pad`, newest first.
-fn earlier_sounds() -> List<Text> {
+// Returns all that `earlier` prints for a preset, newest first.
+fn earlier_sounds(name: Str) -> List<Text> {
   var sounds = List<Text>()
   for age in 1..=8 {
-    ended = presets("earlier pad {age}")
+    ended = presets("earlier {name} {age}")
     if ended.exit_code != 0 {
-      expect ended.stderr.starts_with("presets: pad has {sounds.size} earlier sound")
+      expect ended.stderr.starts_with("presets: {name} has {sounds.size} earlier sound")
       break
     }
 
@@ -798,10 +798,10 @@ fn turn_noise_through(folds: Int) {
 test "the eight newest sounds are kept, and a ninth pushes out the oldest" with scenarios {
   with_pad(() => {
     turn_noise_through(7)
-    expect earlier_sounds() == [7, 6, 5, 4, 3, 2, 1].map(noisy_pad) + [pad]
+    expect earlier_sounds("pad") == [7, 6, 5, 4, 3, 2, 1].map(noisy_pad) + [pad]
     _ = output("startup")
     under_old_firmware(["change pad 'noise 99'"])
-    expect earlier_sounds() == [8, 7, 6, 5, 4, 3, 2, 1].map(noisy_pad)
+    expect earlier_sounds("pad") == [8, 7, 6, 5, 4, 3, 2, 1].map(noisy_pad)
   })
 }
 
@@ -809,23 +809,23 @@ test "wherever a command that meets an edit stops, the earlier sounds are the sa
   set_time_limit(120s)
   with_pad(() => {
     turn_noise_through(8)
-    before = earlier_sounds()
+    before = earlier_sounds("pad")
     command = each("startup", "save pad", "change pad 'noise 5'", "dismiss pad")
     _ = simulate(() => presets(command, lead))
 
-    expect earlier_sounds() == before
+    expect earlier_sounds("pad") == before
     _ = output("startup")
     power_loss()
-    expect earlier_sounds() == before
+    expect earlier_sounds("pad") == before
   })
 }
 
 test "only a fold that changes the sound makes an earlier one" with scenarios {
   with_pad(() => {
     match each("interrupted", "listed", "lost", "torn", "put back", "saved") {
-      "interrupted" => interrupt_save_of(lead)
+      "interrupted" => interrupt_save_leaving_stale_companion(lead)
       "listed" => {
-        interrupt_save_of(lead)
+        interrupt_save_leaving_stale_companion(lead)
         under_old_firmware(["change pad 'route 1 lfo pitch 9'"])
         expect listing("pad").size == 3
       }
@@ -835,20 +835,20 @@ test "only a fold that changes the sound makes an earlier one" with scenarios {
       else => expect (output("save pad", lead), output("change pad 'noise 5'")) == ("", "")
     }
 
-    expect earlier_sounds().is_empty()
+    expect earlier_sounds("pad").is_empty()
     expect presets("startup").exit_code == 0
-    expect earlier_sounds().is_empty()
+    expect earlier_sounds("pad").is_empty()
   })
 }
 
 test "an edit to a stale companion keeps the newer sound, without its list" with scenarios {
   with_pad(() => {
-    interrupt_save_of(lead)
+    interrupt_save_leaving_stale_companion(lead)
     under_old_firmware(["change pad 'noise 10' 'route 1 lfo pitch 9'"])
     _ = output("startup")
     under_old_firmware(["change pad 'noise 20'"])
     expect listing("pad").size == 3
-    expect earlier_sounds() == ["noise 1290\n{lead}", lead]
+    expect earlier_sounds("pad") == ["noise 1290\n{lead}", lead]
   })
 }
 
@@ -858,13 +858,13 @@ test "the earlier sounds outlast a lost companion, but not the preset" with scen
     _ = output("startup")
     remove_file("bank/pad.pat")
     _ = output("startup")
-    expect earlier_sounds() == [noisy_pad(1), pad]
+    expect earlier_sounds("pad") == [noisy_pad(1), pad]
 
     for file in ["pad.pat", "pad.preset"] { remove_file("bank/{file}") }
     expect presets("earlier pad") == no_preset("pad")
     expect output(each("save pad", "old change pad 'noise 10'"), lead) == ""
     _ = output("startup")
-    expect earlier_sounds().is_empty()
+    expect earlier_sounds("pad").is_empty()
   })
 }
 
@@ -938,14 +938,7 @@ fn holdings(name: Str) -> List<Text>? {
     return none
   }
 
-  var printed: List<Text> = [without_zeros(loaded.stdout)]
-  for age in 1..=8 {
-    ended = presets("earlier {name} {age}")
-    if ended.exit_code != 0 { break }
-    printed.push(without_zeros(ended.stdout))
-  }
-
-  printed
+  [without_zeros(loaded.stdout)] + earlier_sounds(name)
 }
 
 fn files_of(name: Str) -> List<List<u8>?> {
@@ -982,7 +975,7 @@ test "a renamed preset moves with all that it had, and its copies get only the s
 
 test "the newer sound stands when a stale companion is renamed" with scenarios {
   with_pad(() => {
-    interrupt_save_of(lead)
+    interrupt_save_leaving_stale_companion(lead)
     under_old_firmware(["rename pad warm", "copy warm z"])
     under_old_firmware(["change a 'cutoff 15' 'route 1 wheel drive 31'"])
     expect output("startup") == """
@@ -1297,7 +1290,7 @@ test "wherever the rename of a stale companion stops, the newer sound has just t
     with scenarios {
   set_time_limit(120s)
   with_pad(() => {
-    interrupt_save_of(lead)
+    interrupt_save_leaving_stale_companion(lead)
     under_old_firmware(["rename pad warm"])
     _ = simulate(() => presets("startup"))
 
@@ -1452,7 +1445,7 @@ test "through any history of renames and copies, startup changes nothing that lo
 test "a failed copy doesn't keep startup from finishing its source's interrupted save"
     with scenarios {
   with_pad(() => {
-    interrupt_save_of(lead)
+    interrupt_save_leaving_stale_companion(lead)
     under_old_firmware(["copy pad stale", "change fresh 'cutoff 15' 'route 1 wheel drive 31'"])
     for name in ["stale", "fresh"] { _ = obstruct(name) }
     expect presets("startup").stdout == "pad: {finished}\n"
@@ -1540,7 +1533,7 @@ type Condition = in_step | edited | stale | stale_and_edited | abandoned | lost 
 fn put_pad_in(condition: Condition) {
   rewire_pad()
   expect output("change pad 'drive 5'") == ""  // This makes the next save's pending file side b.
-  if condition is :stale | :stale_and_edited { interrupt_save_of(lead) }
+  if condition is :stale | :stale_and_edited { interrupt_save_leaving_stale_companion(lead) }
   match condition {
     :in_step | :stale => {}
     :edited | :stale_and_edited =>
@@ -1757,14 +1750,21 @@ fn link(file: Str, target: Str) {
   file_details.make_symlink_below(io.Folder.open_to_edit("."), "bank/{file}", target)
 }
 
+// Returns what the commands say of `fav` if its files of these kinds are links.
+fn refusal_of_fav(kinds: [Text]) -> CommandResult {
+  links = kinds.map(kind => "fav.{kind}").join(" and ")
+  what = if kinds.size == 1 { "is a symbolic link" } else { "are symbolic links" }
+  failure(1, "fav is left as it is, since {links} {what}")
+}
+
 test "a stale companion doesn't win through a link, or spoil another preset's copy" with scenarios {
   with_pad(() => {
     under_old_firmware(["copy pad twin"])
     _ = output("startup")
     link("fav.pat", "pad.pat")
     link("fav.preset", "pad.preset")
-    interrupt_save_of(lead)
-    refusal = failure(1, "fav is left as it is, since fav.preset and fav.pat are symbolic links")
+    interrupt_save_leaving_stale_companion(lead)
+    refusal = refusal_of_fav(["preset", "pat"])
     expect presets("load fav") == refusal
 
     under_old_firmware(["copy twin x"])
@@ -1783,8 +1783,7 @@ test "a stale companion doesn't win through a link, or spoil another preset's co
 }
 
 // Gives `fav` a pending file, and files with `pad`'s contents, of which one or both are links.
-// Returns what the commands say of it.
-fn link_fav(kinds: [Text], target: Str) -> CommandResult {
+fn link_fav(kinds: [Text], target: Str) {
   write_file("bank/fav.pending-b", "PA")
   for kind in ["preset", "pat"] {
     contents = bytes_of("pad.{kind}")
@@ -1794,10 +1793,6 @@ fn link_fav(kinds: [Text], target: Str) -> CommandResult {
   for kind in kinds {
     link("fav.{kind}", if target == "away" { "../away/pad.{kind}" } else { "{target}.{kind}" })
   }
-
-  links = kinds.map(kind => "fav.{kind}").join(" and ")
-  what = if kinds.size == 1 { "is a symbolic link" } else { "are symbolic links" }
-  failure(1, "fav is left as it is, since {links} {what}")
 }
 
 test "every command refuses a name with a link, wherever that leads, and leaves its files"
@@ -1805,7 +1800,8 @@ test "every command refuses a name with a link, wherever that leads, and leaves 
   set_time_limit(120s)
   with_pad(() => {
     kinds = each<List<Text>>(["preset"], ["pat"], ["preset", "pat"])
-    refusal = link_fav(kinds, each("pad", "away", "nowhere", "fav"))
+    link_fav(kinds, each("pad", "away", "nowhere", "fav"))
+    refusal = refusal_of_fav(kinds)
     before = io.list("bank")
     for command in ["save", "load", "earlier", "dismiss", "delete"] {
       expect presets("{command} fav", lead) == refusal
