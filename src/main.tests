@@ -5,64 +5,21 @@ import server/scenarios {
   CommandResult, check_all_or_nothing, check_concurrent, power_loss, read_file, read_file_bytes,
   remove_file, run_command, set_disk_fault, start_command, wait, write_file,
 }
-import ./recovery
-import ./routes { Ambiguity }
-
-const pad = """
-  cutoff 9001 curve=exponential slew=40
-  resonance 3003 slew=5
-  route 1 lfo pitch 301 via=wheel
-  route 5 pedal volume 7001
-  """
-
-fn presets(arguments: Str, input: Str = "") -> CommandResult {
-  run_command("bank {arguments}", input: input)
+import ./scenes/helpers {
+  Condition, Contents, Shown, Syncs, bytes_of, contents_of, earlier_sounds, expect_gone,
+  expect_new_names, files_of, fill_folder, fill_rich_file, has_no_files, holdings,
+  interrupt_save_leaving_stale_companion, kept_companions, leave_new_names, link, listing, output,
+  presets, put_pad_in, rewire_pad, shown_in, stopping_after, under_old_firmware, with_pad,
+  without_zeros,
 }
-
-// Runs a command that has to succeed, and returns its output without the controls that are at 0.
-fn output(arguments: Str, input: Str = "") -> Text {
-  ended = presets(arguments, input)
-  expect (ended.exit_code, ended.stderr) == (0, "")
-  without_zeros(ended.stdout)
-}
-
-fn without_zeros(text: Str) -> Text {
-  text.lines().filter(line => not line.ends_with(" 0")).join("\n")
-}
-
-fn failure(exit_code: Int, message: Str) -> CommandResult {
-  CommandResult { exit_code, stderr: "presets: {message}\n" }
-}
-
-fn unreadable_rich(name: Str) -> CommandResult {
-  failure(1, "{name}.preset is damaged or from a later firmware. Move it away to use the companion")
-}
-
-fn same_names() -> CommandResult { failure(2, "the two names are the same") }
-
-// Returns what's logged as a damaged companion of `pad` is set aside.
-fn kept_as(number: Int) -> Text {
-  "presets: a damaged companion was kept as pad.damaged-{number}\n"
-}
-
-// Returns what a startup logs if it meets each of these in turn.
-fn stderr_of(failures: [CommandResult]) -> Text { failures.map(failed => failed.stderr).join("") }
-
-// Returns a file that has to be in the bank.
-fn bytes_of(file: Str) -> List<u8> {
-  read_file_bytes("bank/{file}") else panic("{file} is missing")
+import ./scenes/samples {
+  coarse_pad, deleted, failure, finished, held_up, kept_as, lead, no_preset, noisy_pad, pad,
+  reduced_lead, reduced_pad, restored, rewired_listing, rewired_pad, rich_pad, same_names,
+  stderr_of, taken_for_rename, twin_pad, unreadable_rich,
 }
 
 // Runs a test's commands on a machine that has no files.
-fn with_no_bank(scene: fn()) { scenarios.run(main, autostart: false, scene) }
-
-// Runs a test's commands on a machine whose bank has one preset.
-fn with_pad(scene: fn()) {
-  with_no_bank(() => {
-    expect output("save pad", pad) == ""
-    scene()
-  })
-}
+pub fn with_no_bank(scene: fn()) { scenarios.run(main, autostart: false, scene) }
 
 test "a sound is saved, changed and replaced" with scenarios {
   with_pad(() => {
@@ -201,14 +158,6 @@ test "startup goes on past the files that it can't read, and leaves them alone" 
   })
 }
 
-fn rewired_listing(margin: Str) -> Text {
-  """
-    {margin}route 1 is ambiguous: one route is gone and another is new, so it may be the same one rewired
-    {margin}  chosen:    route 1 lfo shape 260
-    {margin}  set aside: route 1 lfo pitch 301 via=wheel
-    """
-}
-
 test "an ambiguous route is listed until it's dismissed" with scenarios {
   with_pad(() => {
     under_old_firmware(["change pad 'route 1 lfo shape 2'"])
@@ -222,10 +171,6 @@ test "an ambiguous route is listed until it's dismissed" with scenarios {
     expect output("load pad") == pad
   })
 }
-
-const reduced_pad = "cutoff 70\nresonance 23\nroute 1 lfo pitch 2"
-const lead = "cutoff 2001 slew=9\nroute 1 wheel drive 4001 curve=stepped"
-const reduced_lead = "cutoff 15\nroute 1 wheel drive 31"
 
 test "wherever a save stops, both firmwares load a whole preset, and startup keeps it"
     with scenarios {
@@ -309,11 +254,6 @@ test "wherever a first save stops, a patch that the old firmware then makes does
   })
 }
 
-// Returns the contents of the damaged companions that have been set aside, in order.
-fn kept_companions() -> List<Text> {
-  [1, 2, 3].filter_map(number => read_file("bank/pad.damaged-{number}"))
-}
-
 test "wherever a run that meets a damaged companion stops, that's kept, and so is the sound"
     with scenarios {
   with_pad(() => {
@@ -380,14 +320,6 @@ test "a patch that's made where a save left no companion is measured from a blan
       """
     expect output("old load pad") == "noise 10\n{reduced_pad}\nroute 2 lfo shape 1"
   })
-}
-
-// Leaves the files as if a save over `pad` had stopped just before its last rename.
-fn interrupt_save_leaving_stale_companion(newer: Str) {
-  stale = bytes_of("pad.pat")
-  expect output("save pad", newer) == ""
-  write_file("bank/pad.pending-b", bytes_of("pad.pat"))
-  write_file("bank/pad.pat", stale)
 }
 
 test "startup explains a crash that's followed by edits" with scenarios {
@@ -545,11 +477,6 @@ test "wherever another command stops, each route stays listed, just once" with s
   })
 }
 
-// Returns the lines about ambiguous routes that `load` prints.
-fn listing(name: Str) -> List<Text> {
-  output("load {name}").lines().filter(line => line.starts_with("#")).map(line => copy line)
-}
-
 test "the list outlasts a lost companion, and taking a route back" with scenarios {
   with_pad(() => {
     list_two_routes()
@@ -583,7 +510,6 @@ test "two commands at once act as if one ran after the other" (
   })
 }
 
-type Syncs = Int where 0 <= it <= 9  // how many succeed before the disk fails
 type Small = Int where 1 <= it <= 3
 
 // A command with a number of syncs may stop partway, so that the next finds what it left.
@@ -595,14 +521,6 @@ type Action =
   | rewire(Small, Small)  // It gives a slot's route a new target.
 
 type History = List<Action> where it.size <= 12
-
-fn stopping_after(syncs: Syncs?, arguments: Str, input: Str = "") -> CommandResult {
-  if syncs is some(count) { set_disk_fault(:error_after(count), optional: true) }
-  ended = presets(arguments, input)
-  set_disk_fault(:ok)
-  if syncs is none { expect ended.exit_code == 0 }
-  ended
-}
 
 // Each take differs from the others in every line that the old firmware sees.
 fn numbered_take(number: Small) -> Text {
@@ -616,24 +534,7 @@ fn numbered_take(number: Small) -> Text {
     """
 }
 
-// What `load` prints, in parts.
-data Shown { noise: Text, untouched: List<Text>, routes: List<Text>, listed: List<Text> }
-
 fn Shown.sound(self) -> Shown { Shown { ..self, listed: [] } }
-
-fn shown_in(text: Str) -> Shown {
-  var shown = Shown { noise: "", untouched: [], routes: [], listed: [] }
-  for line in text.lines() {
-    match line.words().list() {
-      ["#", ..] => shown.listed.push(line)
-      ["noise", ..] => shown.noise = line
-      ["route", "1" | "2" | "3", ..] => shown.routes.push(line)
-      else => shown.untouched.push(line)
-    }
-  }
-
-  shown
-}
 
 fn act(action: Action) -> CommandResult {
   match action {
@@ -704,13 +605,6 @@ test "through any history of stopped commands and old edits, nothing is lost" (h
   })
 }
 
-const rich_pad = """
-  cutoff 9001 slew=40
-  resonance 3003
-  route 1 lfo pitch 301 via=wheel
-  route 9 pedal drive -77 curve=stepped
-  """
-
 test "the sound from before a torn companion was made again can be brought back" with scenarios {
   with_pad(() => {
     expect output("save pad", rich_pad) == ""
@@ -767,25 +661,6 @@ test "earlier prints nothing for a sound that isn't there, and says how many are
     }
   })
 }
-
-// Returns all that `earlier` prints for a preset, newest first.
-fn earlier_sounds(name: Str) -> List<Text> {
-  var sounds = List<Text>()
-  for age in 1..=8 {
-    ended = presets("earlier {name} {age}")
-    if ended.exit_code != 0 {
-      expect ended.stderr.starts_with("presets: {name} has {sounds.size} earlier sound")
-      break
-    }
-
-    sounds.push(without_zeros(ended.stdout))
-  }
-
-  sounds
-}
-
-// Returns `pad` as the old firmware's turning its noise leaves it.
-fn noisy_pad(value: Int) -> Text { "noise {value * 129}\n{pad}" }
 
 // Folds in that many edits, one at a time, and leaves one more waiting.
 fn turn_noise_through(folds: Int) {
@@ -868,20 +743,6 @@ test "the earlier sounds outlast a lost companion, but not the preset" with scen
   })
 }
 
-// Lists as many routes for `pad` as its rich file has room for.
-fn fill_rich_file() {
-  file = bytes_of("pad.preset")
-  var record = recovery.decode(file) else panic("it's whole")
-  route = record.preset.sound.routes[0]
-  listed = Ambiguity { slot: 0, reason: :rewired, rich: route, edited: route }
-  record.preset.ambiguities = List.filled(1000, listed)
-  size = record.encode().size
-  record.preset.ambiguities.push(listed)
-  size_of_one = record.encode().size - size
-  record.preset.ambiguities = List.filled(999 + (16 * 1024 * 1024 - size) / size_of_one, listed)
-  write_file("bank/pad.preset", record.encode())
-}
-
 test "a fold that a full rich file has no room for leaves the preset readable" with scenarios {
   with_pad(() => {
     fill_rich_file()
@@ -923,37 +784,6 @@ test "the old firmware needs two names and a whole companion to copy or rename" 
     expect output("old load pad") == reduced_pad
   })
 }
-
-// Makes the old firmware do each of these in turn.
-fn under_old_firmware(commands: [Text]) {
-  for command in commands { expect presets("old {command}") == CommandResult {} }
-}
-
-// Returns all that `load` and `earlier` print for a name, or none if it doesn't load.
-fn holdings(name: Str) -> List<Text>? {
-  loaded = presets("load {name}")
-  if loaded.exit_code != 0 {
-    expect loaded == no_preset(name)
-    expect presets("earlier {name}") == loaded
-    return none
-  }
-
-  [without_zeros(loaded.stdout)] + earlier_sounds(name)
-}
-
-fn files_of(name: Str) -> List<List<u8>?> {
-  ["preset", "pat", "pending-a", "pending-b"].map(kind => read_file_bytes("bank/{name}.{kind}"))
-}
-
-fn has_no_files(name: Str) -> Bool { files_of(name).all(file => file is none) }
-
-// Gives `pad` an ambiguous route and an earlier sound.
-fn rewire_pad() {
-  under_old_firmware(["change pad 'route 1 lfo shape 2'"])
-  _ = output("startup")
-}
-
-const rewired_pad = pad.replace("lfo pitch 301 via=wheel", "lfo shape 260")
 
 test "a renamed preset moves with all that it had, and its copies get only the sound"
     with scenarios {
@@ -1016,11 +846,6 @@ test "a copy gets its source's sound from before the edits that are waiting, or 
   })
 }
 
-const twin_pad = pad.replace("9001", "9002")  // another sound that reduces as `pad` does
-const coarse_pad = "cutoff 9030\nresonance 2967\nroute 1 lfo pitch 260"
-const finished = "a save was interrupted, and the newer sound stands"
-const restored = "the companion was missing or damaged, and the rich preset stands"
-
 test "a new name that different sounds fit is imported, and they're named" with scenarios {
   with_pad(() => {
     expect output("save twin", twin_pad) == ""
@@ -1063,21 +888,6 @@ test "a patch that's renamed over another preset is folded into it" with scenari
     expect report.ends_with("\npad: {restored}")
     expect (output("earlier lead"), output("load pad")) == (lead, pad)
   })
-}
-
-// Leaves a rename and a copy of `pad`, and a copy of `lead` from before an edit that's waiting.
-fn leave_new_names() {
-  rewire_pad()
-  expect output("save lead", lead) == ""
-  under_old_firmware(["rename pad warm", "copy warm warm-2", "copy lead solo"])
-  under_old_firmware(["change lead 'noise 10'"])
-}
-
-fn expect_new_names() {
-  expect holdings("pad") is none
-  expect holdings("warm") == ["{rewired_pad}\n{rewired_listing("# ")}", pad]
-  expect holdings("warm-2") == [rewired_pad]
-  expect holdings("solo") == [lead]
 }
 
 test "load and earlier answer for new names as startup would leave them, and change no file"
@@ -1489,14 +1299,6 @@ test "a full rich file can be renamed, and an inherit that has no room changes n
   })
 }
 
-fn deleted(name: Str) -> CommandResult { CommandResult { stdout: "{name}: deleted\n" } }
-fn no_preset(name: Str) -> CommandResult { failure(1, "there's no whole preset named {name}") }
-
-fn expect_gone(name: Str) {
-  for verb in ["load", "earlier", "old load"] { expect presets("{verb} {name}") == no_preset(name) }
-  expect has_no_files(name)
-}
-
 test "a preset is deleted for both firmwares, with the edits that were waiting" with scenarios {
   with_no_bank(() => {
     sound = "cutoff 9001 slew=40\nroute 1 lfo pitch 301 via=wheel\nroute 9 pedal drive 777\n"
@@ -1524,25 +1326,6 @@ test "delete takes one name, of a preset that's there" with scenarios {
     expect run_command("nowhere delete pad") == no_preset("pad")
     expect holdings("pad") == [pad]
   })
-}
-
-// The states that `pad` may be in when it's deleted.
-type Condition = in_step | edited | stale | stale_and_edited | abandoned | lost | torn | just_made
-
-// Unless it's just made, `pad` also gets an ambiguous route and an earlier sound.
-fn put_pad_in(condition: Condition) {
-  rewire_pad()
-  expect output("change pad 'drive 5'") == ""  // This makes the next save's pending file side b.
-  if condition is :stale | :stale_and_edited { interrupt_save_leaving_stale_companion(lead) }
-  match condition {
-    :in_step | :stale => {}
-    :edited | :stale_and_edited =>
-      under_old_firmware(["change pad 'noise 10' 'route 2 pedal volume 5'"])
-    :abandoned => write_file("bank/pad.pending-b", "PA")
-    :lost => remove_file("bank/pad.pat")
-    :torn => write_file("bank/pad.pat", "torn")
-    :just_made => remove_file("bank/pad.preset")
-  }
 }
 
 test "a deleted preset stays gone after a power cut, and leaves nothing to its name's next one"
@@ -1746,10 +1529,6 @@ test "wherever delete stops, a copy of that preset loads the same" with scenario
   })
 }
 
-fn link(file: Str, target: Str) {
-  file_details.make_symlink_below(io.Folder.open_to_edit("."), "bank/{file}", target)
-}
-
 // Returns what the commands say of `fav` if its files of these kinds are links.
 fn refusal_of_fav(kinds: [Text]) -> CommandResult {
   links = kinds.map(kind => "fav.{kind}").join(" and ")
@@ -1855,17 +1634,6 @@ test "a bank that's moved into place during a change keeps its preset" with scen
   })
 }
 
-type Contents = List<(Text, List<u8>)>
-
-fn contents_of(folder: Str) -> Contents {
-  io.list_names("./{folder}").map(name => (copy name, io.read("./{folder}/{name}")))
-}
-
-fn fill_folder(folder: Str, contents: Contents) {
-  io.remove_tree("./{folder}")
-  for (name, file) in contents { write_file("{folder}/{name}", file) }
-}
-
 // Returns how a command ends in a bank that has these files, and the files that it leaves.
 fn undisturbed(command: Str, contents: Contents) -> (CommandResult, Contents) {
   fill_folder("bank", contents)
@@ -1937,14 +1705,6 @@ test "a save that's waiting for its sound stays with the bank that it began with
   })
 }
 
-fn taken_for_rename(name: Str, former: Str) -> CommandResult {
-  failure(
-    1,
-    "nothing was deleted, since {name} is taken for {former}, renamed under the old firmware. "
-      + "Delete it again if you mean that preset",
-  )
-}
-
 test "delete only takes in a name that's taken for a rename, and a second run deletes it"
     with scenarios {
   with_no_bank(() => {
@@ -1958,10 +1718,6 @@ test "delete only takes in a name that's taken for a rename, and a second run de
     expect presets("delete tmp") == deleted("tmp")
     expect output("startup") == "pad: in step"
   })
-}
-
-fn held_up(name: Str, failed: Str, reason: Str) -> CommandResult {
-  failure(1, "{name} is left as it is, since {failed} couldn't be taken in: {reason}")
 }
 
 test "a change waits for a copy that can't be taken in" with scenarios {
