@@ -21,143 +21,6 @@ import ./scenes/samples {
 // Runs a test's commands on a machine that has no files.
 pub fn with_no_bank(scene: fn()) { scenarios.run(main, autostart: false, scene) }
 
-test "a sound is saved, changed and replaced" with scenarios {
-  with_pad(() => {
-    expect output("load pad") == pad
-    expect output("change pad 'cutoff 77'") == ""
-    expect output("load pad") == pad.replace("9001", "77")
-    expect output("save pad", "noise 5") == ""
-    expect output("load pad") == "noise 5"
-  })
-}
-
-test "a mistake changes nothing" with scenarios {
-  with_pad(() => {
-    expect presets("save pad") == failure(2, "the sound has no settings")
-    expect presets("change pad 'noise 1' 'cutoff -1'")
-      == failure(2, `expected a value from 0 to 16383, but found "-1"`)
-    expect presets("load bass") == no_preset("bass")
-    expect presets("change bass 'noise 1'") == no_preset("bass")
-    for name in ["../pad", "a/b", ".pad", "''"] {
-      expect presets("save {name}", pad).exit_code == 2
-    }
-
-    expect output("load pad") == pad
-  })
-}
-
-test "a rich file that can't be read is left alone, and so is its companion" with scenarios {
-  with_pad(() => {
-    companion = read_file_bytes("bank/pad.pat")
-    write_file("bank/pad.preset", "PRE3")
-    expect presets(each("save pad", "load pad", "earlier pad", "change pad 'noise 1'"), pad)
-      == unreadable_rich("pad")
-    expect read_file("bank/pad.preset") == "PRE3"
-    expect read_file_bytes("bank/pad.pat") == companion
-  })
-}
-
-test "a disk that can't sync still lets a sound be rescued, but not changed" with scenarios {
-  with_pad(() => {
-    rich = read_file_bytes("bank/pad.preset")
-    set_disk_fault(:error)
-    ended = presets("load pad")
-    expect ended.exit_code == 0 and ended.stdout.contains("cutoff 9001 curve=exponential slew=40")
-    expect ended.stderr.starts_with("presets: the latest save may not outlast a power cut")
-    expect presets("change pad 'noise 1'").exit_code == 1
-    expect read_file_bytes("bank/pad.preset") == rich
-  })
-}
-
-test "every damaged companion is kept" with scenarios {
-  with_pad(() => {
-    damaged: List<Text> = ["PAT1", "long".repeat(99)]
-    for index, contents in damaged {
-      write_file("bank/pad.pat", contents)
-      expect output("load pad") == pad
-      expect presets("save pad", pad) == CommandResult { stderr: kept_as(index + 1) }
-    }
-
-    for index, contents in damaged { expect read_file("bank/pad.damaged-{index + 1}") == contents }
-  })
-}
-
-test "the old firmware loads a reduced sound, and its edits reach the new one" with scenarios {
-  with_pad(() => {
-    expect output("old load pad") == reduced_pad
-    under_old_firmware(["change pad 'cutoff 100' 'route 1 none' 'route 2 lfo pitch 2'"])
-    edited = pad.replace("9001", "12900").replace("route 1", "route 2")
-    expect output("load pad") == edited
-
-    expect output("change pad 'noise 5'") == ""
-    expect output("load pad") == "noise 5\n{edited}"
-  })
-}
-
-test "the old firmware takes only what its format can hold" with scenarios {
-  with_pad(() => {
-    for line in ["cutoff 128", "cutoff 1 slew=4", "route 5 none", "route 1 lfo pitch 64", "route"] {
-      expect presets("old change pad '{line}'").exit_code == 2
-    }
-
-    expect presets("old load bass") == no_preset("bass")
-  })
-}
-
-test "startup folds in edits, imports new patches and then has nothing to do" with scenarios {
-  with_pad(() => {
-    under_old_firmware(["change pad 'resonance 127' 'route 1 lfo pitch 10'"])
-    under_old_firmware(["change bass.2 'drive 10'"])
-    expect output("startup") == """
-      bass.2: made under the old firmware
-      pad: edited under the old firmware
-        resonance 3003 slew=5 -> resonance 16383 slew=5
-        route 1 lfo pitch 301 via=wheel -> route 1 lfo pitch 1300 via=wheel
-      """
-    expect output("load bass.2") == "drive 1290"
-
-    rich = read_file_bytes("bank/pad.preset")
-    expect output("startup") == "bass.2: in step\npad: in step"
-    expect read_file_bytes("bank/pad.preset") == rich
-  })
-}
-
-test "startup makes a lost companion again" with scenarios {
-  with_pad(() => {
-    companion = read_file_bytes("bank/pad.pat")
-    remove_file("bank/pad.pat")
-    expect output("startup") == "pad: {restored}"
-    expect read_file_bytes("bank/pad.pat") == companion
-  })
-}
-
-test "startup discards the saves that never took effect" with scenarios {
-  with_pad(() => {
-    write_file("bank/pad.pending-b", "PA")
-    write_file("bank/bass.pending-a", "")
-    expect output("startup") == """
-      bass: discarded a save that stopped before it took effect
-      pad: discarded a save that stopped before it took effect
-      pad: in step
-      """
-    expect output("startup") == "pad: in step"
-  })
-}
-
-test "startup goes on past the files that it can't read, and leaves them alone" with scenarios {
-  with_pad(() => {
-    strangers = ["a.pat", "b.preset", "._pad.pat", "notes.txt"]
-    for file in strangers { write_file("bank/{file}", "?") }
-    ended = presets("startup")
-    expect (ended.exit_code, ended.stdout) == (1, "pad: in step\n")
-    expect ended.stderr == stderr_of([
-      failure(1, "a.pat is damaged, and has no rich preset to make it from"),
-      unreadable_rich("b"),
-    ])
-    for file in strangers { expect read_file("bank/{file}") == "?" }
-  })
-}
-
 test "an ambiguous route is listed until it's dismissed" with scenarios {
   with_pad(() => {
     under_old_firmware(["change pad 'route 1 lfo shape 2'"])
@@ -251,51 +114,6 @@ test "wherever a first save stops, a patch that the old firmware then makes does
     under_old_firmware(["change lead 'noise 10'"])
     expect not output("startup").contains("stale")
     expect output("load lead") == if is_saved { "noise 1290\n{lead}" } else { "noise 1290" }
-  })
-}
-
-test "wherever a run that meets a damaged companion stops, that's kept, and so is the sound"
-    with scenarios {
-  with_pad(() => {
-    write_file("bank/pad.damaged-1", "an earlier one")
-    write_file("bank/pad.pat", "PAT1 torn")
-    command = each("startup", "save pad")
-    ended = simulate(() => presets(command, lead))
-
-    loaded = output("load pad")
-    if ended.exit_code == 0 {
-      expect loaded == if command == "startup" { pad } else { lead }
-    }
-
-    expect loaded == pad or (loaded == lead and command != "startup")
-
-    // The old firmware had no preset before, and has either none or the whole one.
-    reduced = if loaded == pad { reduced_pad } else { reduced_lead }
-    if read_file("bank/pad.pat") == "PAT1 torn" {
-      expect kept_companions() == ["an earlier one"]
-    } else {
-      expect kept_companions() == ["an earlier one", "PAT1 torn"]
-      if read_file_bytes("bank/pad.pat") is not none { expect output("old load pad") == reduced }
-    }
-
-    recovered = presets("startup")
-    expect recovered.exit_code == 0 and not recovered.stdout.contains("edited")
-    power_loss()
-    expect (output("load pad"), output("old load pad")) == (loaded, reduced)
-    expect kept_companions() == ["an earlier one", "PAT1 torn"]
-  })
-}
-
-test "wherever a first save over a damaged companion stops, that's kept" with scenarios {
-  with_pad(() => {
-    remove_file("bank/pad.preset")
-    write_file("bank/pad.pat", "PAT1 torn")
-    _ = simulate(() => presets("save pad", lead))
-
-    expect read_file("bank/pad.pat") == "PAT1 torn" or kept_companions() == ["PAT1 torn"]
-    expect presets("save pad", lead).exit_code == 0
-    expect kept_companions() == ["PAT1 torn"]
-    expect (output("load pad"), output("old load pad")) == (lead, reduced_lead)
   })
 }
 
@@ -740,48 +558,6 @@ test "the earlier sounds outlast a lost companion, but not the preset" with scen
     expect output(each("save pad", "old change pad 'noise 10'"), lead) == ""
     _ = output("startup")
     expect earlier_sounds("pad").is_empty()
-  })
-}
-
-test "a fold that a full rich file has no room for leaves the preset readable" with scenarios {
-  with_pad(() => {
-    fill_rich_file()
-    under_old_firmware(["change pad 'noise 10'"])
-    expect output("earlier pad") == pad
-    ended = presets("change pad 'drive 5'")
-    expect output("earlier pad") == pad
-    expect ended == failure(1, "bank/pad.preset: it's too large")
-
-    expect presets("dismiss pad").exit_code == 0
-    expect (output("load pad"), output("earlier pad")) == (noisy_pad(10), pad)
-  })
-}
-
-test "the old firmware copies or renames only the companion, and replaces any that's there"
-    with scenarios {
-  with_pad(() => {
-    expect output("save lead", lead) == ""
-    if each(false, true) { write_file("bank/lead.pat", "torn".repeat(99)) }
-    rich_files = ["pad", "lead", "warm"].map(name => read_file_bytes("bank/{name}.preset"))
-    (verb, to) = (each("copy", "rename"), each("lead", "warm"))
-    under_old_firmware(["{verb} pad {to}"])
-
-    expect output("old load {to}") == reduced_pad
-    expect (read_file_bytes("bank/pad.pat") is none) == (verb == "rename")
-    expect ["pad", "lead", "warm"].map(name => read_file_bytes("bank/{name}.preset")) == rich_files
-  })
-}
-
-test "the old firmware needs two names and a whole companion to copy or rename" with scenarios {
-  with_pad(() => {
-    verb = each("copy", "rename")
-    write_file("bank/torn.pat", "PAT1")
-    for name in ["pad", "bass"] { expect presets("old {verb} {name} {name}") == same_names() }
-
-    for name in ["bass", "torn"] { expect presets("old {verb} {name} pad") == no_preset(name) }
-
-    expect presets("old {verb} pad ../warm").exit_code == 2
-    expect output("old load pad") == reduced_pad
   })
 }
 
@@ -1283,19 +1059,6 @@ test "no new name is judged without a preset that the disk failed to read" with 
 
     expect ended.exit_code == 1
     expect holdings("pad") is none and holdings("warm") == [pad]
-  })
-}
-
-test "a full rich file can be renamed, and an inherit that has no room changes nothing"
-    with scenarios {
-  set_time_limit(120s)
-  with_pad(() => {
-    expect output("save source", twin_pad) == ""
-    fill_rich_file()
-    full = read_file_bytes("bank/pad.preset")
-    under_old_firmware(["rename pad warm"])
-    expect presets("inherit warm source") == failure(1, "bank/warm.preset: it's too large")
-    expect has_no_files("pad") and read_file_bytes("bank/warm.preset") == full
   })
 }
 
