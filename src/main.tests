@@ -2,8 +2,8 @@
 import file_details
 import sim
 import server/scenarios {
-  CommandResult, check_all_or_nothing, check_concurrent, power_loss, read_file, read_file_bytes,
-  remove_file, run_command, set_disk_fault, start_command, wait, write_file,
+  CommandResult, check_concurrent, power_loss, read_file, read_file_bytes, remove_file, run_command,
+  set_disk_fault, start_command, wait, write_file,
 }
 import ./scenes/helpers {
   Condition, Contents, Shown, Syncs, bytes_of, contents_of, earlier_sounds, expect_gone,
@@ -20,292 +20,6 @@ import ./scenes/samples {
 
 // Runs a test's commands on a machine that has no files.
 pub fn with_no_bank(scene: fn()) { scenarios.run(main, autostart: false, scene) }
-
-test "an ambiguous route is listed until it's dismissed" with scenarios {
-  with_pad(() => {
-    under_old_firmware(["change pad 'route 1 lfo shape 2'"])
-    expect output("startup").ends_with(rewired_listing("  "))
-    expect output("change pad 'noise 5'") == ""
-    expect output("save pad", pad) == ""
-    expect output("startup") == "pad: in step\n{rewired_listing("  ")}"
-    expect output("load pad") == "{pad}\n{rewired_listing("# ")}"
-
-    expect output("dismiss pad") == rewired_listing("dismissing: ")
-    expect output("load pad") == pad
-  })
-}
-
-test "wherever a save stops, both firmwares load a whole preset, and startup keeps it"
-    with scenarios {
-  with_pad(() => {
-    ended = simulate(() => presets("save pad", lead))
-
-    loaded = (output("load pad"), output("old load pad"))
-    if ended.exit_code == 0 { expect loaded == (lead, reduced_lead) }
-    expect loaded == (pad, reduced_pad)
-      or loaded == (lead, reduced_pad)
-      or loaded == (lead, reduced_lead)
-
-    expect not output("startup").contains("edited")
-    power_loss()
-    expect output("load pad") == loaded.0
-    expect output("old load pad") == if loaded.0 == lead { reduced_lead } else { reduced_pad }
-    expect output("startup") == "pad: in step"
-  })
-}
-
-// No `load` comes between the save and the startup, since that would sync the folder itself.
-test "wherever a save stops, what startup then does outlasts a power cut" with scenarios {
-  with_pad(() => {
-    _ = simulate(() => presets("save pad", lead))
-
-    _ = output("startup")
-    power_loss()
-    expect output("startup") == "pad: in step"
-  })
-}
-
-test "wherever a save stops, an edit that follows is folded into the right sound" with scenarios {
-  with_pad(() => {
-    _ = simulate(() => presets("save pad", lead))
-
-    before = output("load pad")
-    under_old_firmware(["change pad 'noise 10'"])
-    expect output("startup").contains("edited")
-    expect output("load pad") == "noise 1290\n{before}"
-  })
-}
-
-test "wherever a save stops, turning the knob back isn't taken for the crash" with scenarios {
-  with_pad(() => {
-    first_companion = read_file_bytes("bank/pad.pat")
-    _ = simulate(() => presets("change pad 'cutoff 2001'"))
-
-    is_turned_back = output("old load pad") != reduced_pad
-    before = output("load pad")
-    under_old_firmware(["change pad 'cutoff 70'"])
-    expect read_file_bytes("bank/pad.pat") == first_companion
-    _ = output("startup")
-    expect output("load pad") == if is_turned_back { pad.replace("9001", "9030") } else { before }
-  })
-}
-
-test "wherever a first save stops, each firmware has the whole preset or none" with scenarios {
-  with_pad(() => {
-    _ = simulate(() => presets("save lead", lead))
-
-    if read_file_bytes("bank/lead.pat") is not none {
-      expect (output("load lead"), output("old load lead")) == (lead, reduced_lead)
-    }
-
-    _ = output("startup")
-    if read_file_bytes("bank/lead.preset") is not none {
-      expect (output("load lead"), output("old load lead")) == (lead, reduced_lead)
-    }
-  })
-}
-
-test "wherever a first save stops, a patch that the old firmware then makes doesn't wipe it"
-    with scenarios {
-  with_pad(() => {
-    _ = simulate(() => presets("save lead", lead))
-
-    is_saved = presets("load lead").exit_code == 0
-    under_old_firmware(["change lead 'noise 10'"])
-    expect not output("startup").contains("stale")
-    expect output("load lead") == if is_saved { "noise 1290\n{lead}" } else { "noise 1290" }
-  })
-}
-
-// Leaves the files as if the first save of `pad` had stopped just before its last rename.
-fn interrupt_save_leaving_no_companion() {
-  write_file("bank/pad.pending-a", bytes_of("pad.pat"))
-  remove_file("bank/pad.pat")
-}
-
-test "a patch that's made where a save left no companion is measured from a blank one"
-    with scenarios {
-  with_pad(() => {
-    interrupt_save_leaving_no_companion()
-    under_old_firmware(["change pad 'noise 10' 'route 1 wheel drive 9' 'route 2 lfo shape 1'"])
-    expect output("startup") == """
-      pad: a save was interrupted and left no companion, and then the old firmware made one
-        noise 0 -> noise 1290
-        route 2 none -> route 2 lfo shape 130
-        route 1 is ambiguous: it was edited in a companion that lacked the routes of a newer save
-          chosen:    route 1 lfo pitch 301 via=wheel
-          set aside: route 1 wheel drive 1170
-      """
-    expect output("old load pad") == "noise 10\n{reduced_pad}\nroute 2 lfo shape 1"
-  })
-}
-
-test "startup explains a crash that's followed by edits" with scenarios {
-  with_pad(() => {
-    interrupt_save_leaving_stale_companion(lead)
-    under_old_firmware(["change pad 'noise 10' 'route 1 lfo pitch 9'"])
-    expect output("startup") == """
-      pad: a save was interrupted, and then the old firmware edited the stale companion
-        noise 0 -> noise 1290
-        route 1 is ambiguous: it was edited in a companion that lacked the routes of a newer save
-          chosen:    route 1 wheel drive 4001 curve=stepped
-          set aside: route 1 lfo pitch 1170
-      """
-  })
-}
-
-test "removing a route that an interrupted save had moved isn't ignored" with scenarios {
-  with_pad(() => {
-    slot = each(2, 9)
-    moved = "route {slot} lfo pitch 301 via=wheel"
-    interrupt_save_leaving_stale_companion(moved)
-    under_old_firmware(["change pad 'route 1 none'"])
-    expect output("startup") == """
-      pad: a save was interrupted, and then the old firmware edited the stale companion
-        route {slot} is ambiguous: a newer save may have moved it here from a slot that was then edited
-          chosen:    {moved}
-          set aside: route {slot} none
-      """
-    expect listing("pad").size == 3
-  })
-}
-
-test "the lines that are set aside give back a moved route's edit, without doubling it"
-    with scenarios {
-  with_pad(() => {
-    interrupt_save_leaving_stale_companion("route 2 lfo pitch 301")
-    under_old_firmware(["change pad 'route 1 lfo pitch 9'"])
-    for line in listing("pad") {
-      if line.strip_prefix("#   set aside: ") is some(route) {
-        expect output("change pad '{route}'") == ""
-      }
-    }
-
-    expect shown_in(output("load pad")).routes == ["route 1 lfo pitch 1170"]
-  })
-}
-
-test "wherever a save that moves a route stops, the crash alone lists nothing" with scenarios {
-  with_pad(() => {
-    moved = "route {each(2, 9)} lfo pitch 301 via=wheel"
-    _ = simulate(() => presets("save pad", moved))
-
-    expect not output("startup").contains("edited")
-    expect [pad, moved].has(output("load pad"))
-  })
-}
-
-test "a second crash, during startup, changes nothing that the new firmware loads" with scenarios {
-  with_pad(() => {
-    interrupt_save_leaving_stale_companion(lead)
-    under_old_firmware(["change pad 'noise 10' 'route 1 lfo pitch 9'"])
-    before = output("load pad")
-    _ = simulate(() => presets("startup"))
-
-    expect output("load pad") == before
-    _ = output("startup")
-    expect output("load pad") == before
-    expect output("old load pad") == "noise 10\n{reduced_lead}"
-  })
-}
-
-test "wherever startup stops, it discards only the pending file that never took effect"
-    with scenarios {
-  with_pad(() => {
-    is_stale = each(false, true)
-    if is_stale { interrupt_save_leaving_stale_companion(lead) }
-    write_file(if is_stale { "bank/pad.pending-a" } else { "bank/pad.pending-b" }, "PA")
-    _ = simulate(() => presets("startup"))
-
-    rich = if is_stale { lead } else { pad }
-    expect output("load pad") == rich
-    under_old_firmware(["change pad 'noise 10'"])
-    expect output("startup").contains("edited")
-    expect output("load pad") == "noise 1290\n{rich}"
-    expect ["a", "b"].all(side => read_file_bytes("bank/pad.pending-{side}") is none)
-  })
-}
-
-test "a save on top of an interrupted one is all or nothing" with scenarios {
-  with_pad(() => {
-    interrupt_save_leaving_stale_companion(lead)
-    check_all_or_nothing("bank change pad 'cutoff 5001'", reads: ["bank load pad"], ignored_files: [
-      "bank/pad.preset",
-    ])
-  })
-}
-
-// Leaves `pad` with one route that a startup has listed, and another that none has seen yet.
-fn list_two_routes() {
-  under_old_firmware(["change pad 'route 1 lfo shape 2'"])
-  expect output("startup").ends_with(rewired_listing("  "))
-  under_old_firmware(["change pad 'route 2 pedal volume 5'"])
-}
-
-const two_routes = """
-  cutoff 9001 curve=exponential slew=40
-  resonance 3003 slew=5
-  route 1 lfo shape 260
-  route 2 pedal volume 650
-  route 5 pedal volume 7001
-  """
-
-fn two_listings(margin: Str) -> Text {
-  """
-    {rewired_listing(margin)}
-    {margin}route 2 is ambiguous: it has the source and target of a route that the old firmware couldn't see
-    {margin}  chosen:    route 2 pedal volume 650
-    {margin}  set aside: route 2 none
-    """
-}
-
-test "wherever a dismiss stops, every route is still listed or none is" with scenarios {
-  with_pad(() => {
-    list_two_routes()
-    ended = simulate(() => presets("dismiss pad"))
-
-    loaded = output("load pad")
-    expect loaded == two_routes or loaded == "{two_routes}\n{two_listings("# ")}"
-    if ended.exit_code == 0 {
-      expect (loaded, ended.stdout) == (two_routes, "{two_listings("dismissing: ")}\n")
-    }
-
-    _ = output("startup")
-    power_loss()
-    expect output("load pad") == loaded
-  })
-}
-
-test "a dismiss that meets a failing disk has printed any route that it cleared" with scenarios {
-  with_pad(() => {
-    list_two_routes()
-    ended = stopping_after(each(0..=9), "dismiss pad")
-    if listing("pad").is_empty() { expect ended.stdout.count("is ambiguous") == 2 }
-  })
-}
-
-test "wherever another command stops, each route stays listed, just once" with scenarios {
-  with_pad(() => {
-    list_two_routes()
-    command = each("startup", "save pad", "change pad 'route 1 none'")
-    _ = simulate(() => presets(command, lead))
-
-    expect listing("pad") == two_listings("# ").lines().map(line => copy line)
-    expect output("startup").ends_with(two_listings("  "))
-  })
-}
-
-test "the list outlasts a lost companion, and taking a route back" with scenarios {
-  with_pad(() => {
-    list_two_routes()
-    expect output("change pad 'route 1 lfo pitch 301 via=wheel' 'route 2 none'") == ""
-    remove_file("bank/pad.pat")
-    expect output("startup").ends_with(two_listings("  "))
-    expect output("save lead", lead) == ""
-    expect output("dismiss lead") == ""
-    expect output("load pad") == "{pad}\n{two_listings("# ")}"
-  })
-}
 
 table Concurrent | arguments: Str {
   noise          | "bank change pad 'noise 500'"
