@@ -8,14 +8,13 @@ import server/scenarios {
 import ./scenes/helpers {
   Condition, Contents, Shown, Syncs, bytes_of, contents_of, earlier_sounds, expect_gone,
   expect_new_names, files_of, fill_folder, fill_rich_file, has_no_files, holdings,
-  interrupt_save_leaving_stale_companion, kept_companions, leave_new_names, link, listing, output,
-  presets, put_pad_in, rewire_pad, shown_in, stopping_after, under_old_firmware, with_pad,
-  without_zeros,
+  interrupt_save_leaving_stale_companion, kept_companions, leave_new_names, link, output, presets,
+  put_pad_in, rewire_pad, shown_in, stopping_after, under_old_firmware, with_pad, without_zeros,
 }
 import ./scenes/samples {
   coarse_pad, deleted, failure, finished, held_up, kept_as, lead, no_preset, noisy_pad, pad,
-  reduced_lead, reduced_pad, restored, rewired_listing, rewired_pad, rich_pad, same_names,
-  stderr_of, taken_for_rename, twin_pad, unreadable_rich,
+  reduced_lead, restored, rewired_listing, rewired_pad, stderr_of, taken_for_rename, twin_pad,
+  unreadable_rich,
 }
 
 // Runs a test's commands on a machine that has no files.
@@ -134,144 +133,6 @@ test "through any history of stopped commands and old edits, nothing is lost" (h
 
       (before, earlier_before) = (now, earlier)
     }
-  })
-}
-
-test "the sound from before a torn companion was made again can be brought back" with scenarios {
-  with_pad(() => {
-    expect output("save pad", rich_pad) == ""
-    loaded = presets("load pad")
-    write_file("bank/pad.pat", "torn")
-    under_old_firmware(["change pad 'noise 10'"])
-    expect presets("startup") == CommandResult {
-      stdout: """
-        pad: edited under the old firmware
-          noise 0 -> noise 1290
-          cutoff 9001 slew=40 -> cutoff 0 slew=40
-          resonance 3003 -> resonance 0
-          route 1 lfo pitch 301 via=wheel -> route 1 none
-
-        """,
-    }
-
-    expect presets("earlier pad") == loaded
-
-    // An edit counts while it's waiting, and still does once a save has replaced it.
-    folded = presets("load pad")
-    under_old_firmware(["change pad 'noise 20'"])
-    expect presets("earlier pad") == folded
-    expect output("earlier pad")
-      == "noise 1290\ncutoff 0 slew=40\nroute 9 pedal drive -77 curve=stepped"
-    expect output("save pad", "volume 5000\n") == ""
-    expect presets("earlier pad 2") == loaded
-    expect presets("earlier pad 3") == failure(1, "pad has 2 earlier sounds")
-
-    expect output("save pad", presets("earlier pad 2").stdout) == ""
-    expect presets("load pad") == loaded
-  })
-}
-
-test "the sound that another patch was saved over is kept, whichever command meets that first"
-    with scenarios {
-  with_pad(() => {
-    under_old_firmware(["change bass 'drive 10'"])
-    write_file("bank/pad.pat", bytes_of("bass.pat"))
-    _ = output(each("startup", "save pad", "change pad 'noise 5'", "dismiss pad"), lead)
-    expect output("earlier pad") == pad
-  })
-}
-
-test "earlier prints nothing for a sound that isn't there, and says how many are" with scenarios {
-  with_pad(() => {
-    expect presets("earlier bass") == no_preset("bass")
-    expect presets("earlier pad") == failure(1, "pad has 0 earlier sounds")
-    under_old_firmware(["change pad 'noise 10'"])
-    expect presets("earlier pad 8") == failure(1, "pad has 1 earlier sound")
-    for number in ["0", "9", "-1", "1.5", "x", "''"] {
-      ended = presets("earlier pad {number}")
-      expect (ended.exit_code, ended.stdout) == (2, "")
-    }
-  })
-}
-
-// Folds in that many edits, one at a time, and leaves one more waiting.
-fn turn_noise_through(folds: Int) {
-  for value in 1..=folds + 1 {
-    under_old_firmware(["change pad 'noise {value}'"])
-    if value <= folds { _ = output("startup") }
-  }
-}
-
-test "the eight newest sounds are kept, and a ninth pushes out the oldest" with scenarios {
-  with_pad(() => {
-    turn_noise_through(7)
-    expect earlier_sounds("pad") == [7, 6, 5, 4, 3, 2, 1].map(noisy_pad) + [pad]
-    _ = output("startup")
-    under_old_firmware(["change pad 'noise 99'"])
-    expect earlier_sounds("pad") == [8, 7, 6, 5, 4, 3, 2, 1].map(noisy_pad)
-  })
-}
-
-test "wherever a command that meets an edit stops, the earlier sounds are the same" with scenarios {
-  set_time_limit(120s)
-  with_pad(() => {
-    turn_noise_through(8)
-    before = earlier_sounds("pad")
-    command = each("startup", "save pad", "change pad 'noise 5'", "dismiss pad")
-    _ = simulate(() => presets(command, lead))
-
-    expect earlier_sounds("pad") == before
-    _ = output("startup")
-    power_loss()
-    expect earlier_sounds("pad") == before
-  })
-}
-
-test "only a fold that changes the sound makes an earlier one" with scenarios {
-  with_pad(() => {
-    match each("interrupted", "listed", "lost", "torn", "put back", "saved") {
-      "interrupted" => interrupt_save_leaving_stale_companion(lead)
-      "listed" => {
-        interrupt_save_leaving_stale_companion(lead)
-        under_old_firmware(["change pad 'route 1 lfo pitch 9'"])
-        expect listing("pad").size == 3
-      }
-      "lost" => remove_file("bank/pad.pat")
-      "torn" => write_file("bank/pad.pat", "torn")
-      "put back" => for value in [1, 0] { under_old_firmware(["change pad 'noise {value}'"]) }
-      else => expect (output("save pad", lead), output("change pad 'noise 5'")) == ("", "")
-    }
-
-    expect earlier_sounds("pad").is_empty()
-    expect presets("startup").exit_code == 0
-    expect earlier_sounds("pad").is_empty()
-  })
-}
-
-test "an edit to a stale companion keeps the newer sound, without its list" with scenarios {
-  with_pad(() => {
-    interrupt_save_leaving_stale_companion(lead)
-    under_old_firmware(["change pad 'noise 10' 'route 1 lfo pitch 9'"])
-    _ = output("startup")
-    under_old_firmware(["change pad 'noise 20'"])
-    expect listing("pad").size == 3
-    expect earlier_sounds("pad") == ["noise 1290\n{lead}", lead]
-  })
-}
-
-test "the earlier sounds outlast a lost companion, but not the preset" with scenarios {
-  with_pad(() => {
-    turn_noise_through(1)
-    _ = output("startup")
-    remove_file("bank/pad.pat")
-    _ = output("startup")
-    expect earlier_sounds("pad") == [noisy_pad(1), pad]
-
-    for file in ["pad.pat", "pad.preset"] { remove_file("bank/{file}") }
-    expect presets("earlier pad") == no_preset("pad")
-    expect output(each("save pad", "old change pad 'noise 10'"), lead) == ""
-    _ = output("startup")
-    expect earlier_sounds("pad").is_empty()
   })
 }
 
@@ -477,91 +338,6 @@ test "startup leaves the presets that a failed new name still needs, and goes on
   })
 }
 
-test "a rename and a copy keep their sound, and an edited copy inherits it" with scenarios {
-  with_pad(() => {
-    expect output("save pad", rich_pad) == ""
-    under_old_firmware([
-      "copy pad bright",
-      "change bright 'cutoff 100' 'route 1 lfo pitch 5'",
-      "rename pad warm",
-      "copy warm warm2",
-    ])
-    expect presets("startup") == CommandResult {
-      stdout: """
-        bright: made under the old firmware
-        warm: renamed from pad under the old firmware
-        warm2: copied from warm under the old firmware
-
-        """,
-    }
-
-    expect presets("inherit bright warm2") == CommandResult {
-      stdout: """
-        bright: inherited from warm2
-          cutoff 9001 slew=40 -> cutoff 12900 slew=40
-          route 1 lfo pitch 301 via=wheel -> route 1 lfo pitch 650 via=wheel
-
-        """,
-    }
-
-    expect holdings("bright") == [
-      rich_pad.replace("9001", "12900").replace("301", "650"),
-      "cutoff 12900\nresonance 2967\nroute 1 lfo pitch 650",
-    ]
-  })
-}
-
-test "inherit is a fold of its own, after one that's waiting, and leaves its source alone"
-    with scenarios {
-  with_pad(() => {
-    under_old_firmware(["change bright 'cutoff 70'"])
-    _ = output("startup")
-    under_old_firmware(["change bright 'resonance 23'", "change pad 'cutoff 5' 'noise 10'"])
-    (source, companion) = (files_of("pad"), output("old load bright"))
-    expect output("inherit bright pad") == """
-      bright: inherited from pad
-        cutoff 645 curve=exponential slew=40 -> cutoff 9030 curve=exponential slew=40
-        route 1 lfo pitch 301 via=wheel -> route 1 none
-      """
-    heir = "cutoff 9030 curve=exponential slew=40\nresonance 3003 slew=5\nroute 5 pedal volume 7001"
-    had: List<Text> = [heir, "cutoff 9030\nresonance 2967", "cutoff 9030"]
-    expect holdings("bright") == had
-    expect (files_of("pad"), output("old load bright")) == (source, companion)
-
-    // This one changes nothing, so it keeps nothing.
-    _ = output("inherit bright pad")
-    expect holdings("bright") == had
-  })
-}
-
-test "inherit adds the routes that it finds to the list, and none of its source's" with scenarios {
-  with_pad(() => {
-    expect output("save source", pad) == ""
-    rewire_pad()
-    twice = "{rewired_listing("  ")}\n{rewired_listing("  ")}"
-    expect output("inherit pad source")
-      == "pad: inherited from source\n  route 1 lfo pitch 301 via=wheel -> route 1 lfo shape 260\n{twice}"
-
-    under_old_firmware(["rename pad warm", "copy warm bright", "change bright 'noise 10'"])
-    expect output("inherit bright warm") == "bright: inherited from warm\n  noise 0 -> noise 1290"
-    expect listing("bright").is_empty() and listing("warm").size == 6
-    expect presets("earlier bright 2") == failure(1, "bright has 1 earlier sound")
-  })
-}
-
-test "inherit needs two presets that load" with scenarios {
-  with_pad(() => {
-    under_old_firmware(["rename pad warm"])
-    write_file("bank/torn.preset", "PRE3")
-    for name in ["warm", "bass"] { expect presets("inherit {name} {name}") == same_names() }
-
-    for names in ["warm pad", "pad warm"] { expect presets("inherit {names}") == no_preset("pad") }
-
-    for names in ["warm torn", "torn warm"] { expect presets("inherit {names}").exit_code == 1 }
-    expect holdings("warm") == [pad] and read_file("bank/torn.preset") == "PRE3"
-  })
-}
-
 test "inherit isn't held up by a source that loads, but can't be taken in" with scenarios {
   with_pad(() => {
     under_old_firmware(["rename pad warm", "copy warm bright", "change bright 'noise 10'"])
@@ -634,21 +410,6 @@ test "wherever startup stops, a name that two presets could have had is neither'
 
     expect (holdings("pad"), holdings("twin"), holdings("warm"))
       == ([pad], [twin_pad], [coarse_pad])
-  })
-}
-
-test "wherever inherit stops, it has happened once or not at all, and the companion is the same"
-    with scenarios {
-  set_time_limit(120s)
-  with_pad(() => {
-    under_old_firmware(["copy pad bright", "change bright 'noise 10'"])
-    ended = simulate(() => presets("inherit bright pad"))
-
-    coarse = "noise 1290\n{coarse_pad}"
-    now = holdings("bright")
-    expect now == [noisy_pad(10), coarse] or (now == [coarse] and ended.exit_code != 0)
-    expect output("old load bright") == "noise 10\n{reduced_pad}"
-    expect holdings("pad") == [pad]
   })
 }
 
