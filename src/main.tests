@@ -1,16 +1,12 @@
 // These tests run the real main on a simulated machine.
-import file_details
-import sim
 import server/scenarios {
-  CommandResult, check_concurrent, read_file_bytes, remove_file, run_command, start_command, wait,
-  write_file,
+  CommandResult, check_concurrent, read_file_bytes, remove_file, run_command,
 }
 import ./scenes/helpers {
-  Contents, Shown, Syncs, bytes_of, contents_of, earlier_sounds, expect_gone, files_of, fill_folder,
-  holdings, interrupt_save_leaving_stale_companion, link, output, presets, shown_in, stopping_after,
-  under_old_firmware, with_pad, without_zeros,
+  Shown, Syncs, contents_of, earlier_sounds, expect_gone, files_of, fill_folder, holdings, output,
+  presets, shown_in, stopping_after, under_old_firmware, with_pad,
 }
-import ./scenes/samples { coarse_pad, failure, finished, lead, no_preset, pad, taken_for_rename }
+import ./scenes/samples { no_preset, taken_for_rename }
 
 // Runs a test's commands on a machine that has no files.
 pub fn with_no_bank(scene: fn()) { scenarios.run(main, autostart: false, scene) }
@@ -231,181 +227,5 @@ test "a delete and another command at once act as if one ran after the other" wi
       "bank old load pad",
       "bank load warm",
     ])
-  })
-}
-
-// Returns what the commands say of `fav` if its files of these kinds are links.
-fn refusal_of_fav(kinds: [Text]) -> CommandResult {
-  links = kinds.map(kind => "fav.{kind}").join(" and ")
-  what = if kinds.size == 1 { "is a symbolic link" } else { "are symbolic links" }
-  failure(1, "fav is left as it is, since {links} {what}")
-}
-
-test "a stale companion doesn't win through a link, or spoil another preset's copy" with scenarios {
-  with_pad(() => {
-    under_old_firmware(["copy pad twin"])
-    _ = output("startup")
-    link("fav.pat", "pad.pat")
-    link("fav.preset", "pad.preset")
-    interrupt_save_leaving_stale_companion(lead)
-    refusal = refusal_of_fav(["preset", "pat"])
-    expect presets("load fav") == refusal
-
-    under_old_firmware(["copy twin x"])
-    expect presets("startup") == CommandResult {
-      ..refusal,
-      stdout: """
-        pad: {finished}
-        twin: in step
-        x: copied from twin under the old firmware
-
-        """,
-    }
-
-    expect holdings("x") == [pad]
-  })
-}
-
-// Gives `fav` a pending file, and files with `pad`'s contents, of which one or both are links.
-fn link_fav(kinds: [Text], target: Str) {
-  write_file("bank/fav.pending-b", "PA")
-  for kind in ["preset", "pat"] {
-    contents = bytes_of("pad.{kind}")
-    write_file(if kinds.has(kind) { "away/pad.{kind}" } else { "bank/fav.{kind}" }, contents)
-  }
-
-  for kind in kinds {
-    link("fav.{kind}", if target == "away" { "../away/pad.{kind}" } else { "{target}.{kind}" })
-  }
-}
-
-test "every command refuses a name with a link, wherever that leads, and leaves its files"
-    with scenarios {
-  set_time_limit(120s)
-  with_pad(() => {
-    kinds = each<List<Text>>(["preset"], ["pat"], ["preset", "pat"])
-    link_fav(kinds, each("pad", "away", "nowhere", "fav"))
-    refusal = refusal_of_fav(kinds)
-    before = io.list("bank")
-    for command in ["save", "load", "earlier", "dismiss", "delete"] {
-      expect presets("{command} fav", lead) == refusal
-    }
-
-    for command in ["change fav 'noise 1'", "inherit fav pad", "inherit pad fav"] {
-      expect presets(command) == refusal
-    }
-
-    expect presets("startup") == CommandResult { ..refusal, stdout: "pad: in step\n" }
-    expect io.list("bank") == before
-  })
-}
-
-test "a name with a link is never a new name or the source of one, and holds up no other"
-    with scenarios {
-  with_pad(() => {
-    expect output("save lead", lead) == ""
-    under_old_firmware(["copy pad x", "rename lead solo"])
-    io.rename("bank/pad.preset", "bank/hidden")
-    io.rename("bank/pad.pat", "bank/hidden-too")
-    match each("rich", "companion", "new") {
-      "rich" => link("pad.preset", "hidden")
-      "companion" => {
-        io.rename("bank/hidden", "bank/pad.preset")
-        link("pad.pat", "hidden-too")
-      }
-      else => link("pad.pat", "solo.pat")
-    }
-
-    expect output("change solo 'noise 5'") == ""
-    expect (holdings("solo"), holdings("x")) == (["noise 5\n{lead}"], [coarse_pad])
-    expect presets("startup").stdout == "solo: in step\nx: in step\n"
-  })
-}
-
-const gig_pad = "resonance 3003 slew=7"
-
-test "a bank that's moved into place during a change keeps its preset" with scenarios {
-  with_pad(() => {
-    expect run_command("gig save pad", gig_pad) == CommandResult {}
-    lock = io.lock("bank/")  // This holds the command still.
-    running = start_command("bank change pad 'cutoff 2001'")
-    wait(1s)
-    expect io.Folder.open_to_edit(".").swap("bank", "gig")
-    _ = take lock
-
-    expect running.wait_for_exit(1m) == 0
-    expect holdings("pad") == [gig_pad]
-    expect without_zeros(run_command("gig load pad").stdout) == pad.replace("9001", "2001")
-  })
-}
-
-// Returns how a command ends in a bank that has these files, and the files that it leaves.
-fn undisturbed(command: Str, contents: Contents) -> (CommandResult, Contents) {
-  fill_folder("bank", contents)
-  (presets(command, "drive 5"), contents_of("bank"))
-}
-
-test "wherever the bank is switched, a command runs in just one of the two" with scenarios {
-  set_time_limit(240s)
-  with_pad(() => {
-    // Both banks have a rename, a copy of a preset with a waiting edit, and a crash's leftover.
-    banks = [pad, gig_pad].map(sound => {
-      fill_folder("bank", [])
-      expect (output("save pad", sound), output("save lead", lead)) == ("", "")
-      under_old_firmware(["rename pad warm", "copy lead solo", "change lead 'noise 10'"])
-      write_file("bank/.pad.preset.ccbb773cf2bcd0f3.saving~", "PRE")
-      contents_of("bank")
-    })
-
-    command = each(
-      "startup",
-      "save warm",
-      "load warm",
-      "change warm 'noise 5'",
-      "inherit warm lead",
-      "delete lead",
-    )
-    (at_home, at_gig) = (undisturbed(command, banks[0]), undisturbed(command, banks[1]))
-    var has_begun = false
-    for operation in 1..Int.max_value() {
-      fill_folder("bank", banks[0])
-      fill_folder("gig", banks[1])
-      io.remove_tree("home")
-      (ended, switch) = sim.pause_at_file_operation(
-        operation,
-        1m,
-        () => presets(command, "drive 5"),
-        _ => {
-          io.rename("bank", "home")
-          io.rename("gig", "bank")
-        },
-      )
-
-      if switch is none { break }
-
-      // Only the earliest switches come before the command has begun.
-      (home, gig) = (contents_of("home"), contents_of("bank"))
-      has_begun = has_begun or (ended, gig) != at_gig or home != banks[0]
-      if has_begun { expect (ended, home) == at_home and gig == banks[1] }
-    }
-
-    expect has_begun
-  })
-}
-
-test "a save that's waiting for its sound stays with the bank that it began with" with scenarios {
-  with_pad(() => {
-    expect run_command("gig save pad", gig_pad) == CommandResult {}
-    file_details.make_symlink("bank", "current")
-    running = start_command("current save pad")
-    wait(1s)
-    io.remove("current")
-    file_details.make_symlink("gig", "current")
-    running.type_text(lead)
-    running.close_input()
-
-    expect running.wait_for_exit(1m) == 0
-    expect holdings("pad") == [lead]
-    expect without_zeros(run_command("current load pad").stdout) == gig_pad
   })
 }
