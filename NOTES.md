@@ -114,7 +114,8 @@ There are none.
   to remove temporary ones that a crash left.
 
 ### Deleting
-- A preset that was renamed is deleted by its new name. Its copies are presets of their own, and stay.
+- A preset that was renamed is deleted by its new name. Its copies are presets of their own, and
+  stay.
 - A `delete` that stops may have removed just the companion, which then counts as deleted under the
   old firmware.
 - `delete` needs no room on the disk. If waiting edits can't be saved, for lack of room or of
